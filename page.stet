@@ -28,6 +28,9 @@ pub fn Page.find(self, id: StepId) -> Size? {
   if @rows.get(position) is some(row) and row.id == id { position } else { none }
 }
 
+// For a step that's known to be on the page.
+pub fn Page.position(self, id: StepId) -> Size { @positions[id.number] }
+
 pub fn Page.insert(edit self, position: Size, take step: Step) -> StepId {
   require position <= @rows.size
 

@@ -14,3 +14,13 @@ pub Step is Equal
 pub fn Step.new(reads: [Text] = [], defines: [Text] = [], erases: [Text] = []) -> Step {
   Step { reads: Set.of(reads), defines: Set.of(defines), erases: Set.of(erases) }
 }
+
+// A writer of a name is a step that defines or erases it.
+pub type Role = reader | writer
+
+internal fn Step.names(self, role: Role) -> Set<Text> {
+  match role {
+    :reader => @reads
+    :writer => @defines.union(@erases)
+  }
+}
