@@ -5,6 +5,8 @@
 
 pub module
 
+part edits
+
 import ./index { Index }
 import ./page as pages { Page }
 import ./step as steps
@@ -13,13 +15,15 @@ pub type Step = steps.Step
 pub type StepId = pages.StepId
 
 pub data Definition { step: StepId, name: Text }
+pub data Use { step: StepId, name: Text }
 
-pub type Refusal = unknown_step(StepId)
+pub type Refusal = unknown_step(StepId) | position_out_of_range(Int)
 
 Refusal is Shown {
   fn text(self) -> Text {
     match self {
       :unknown_step(id) => "{id} isn't in the table"
+      :position_out_of_range(position) => "position {position} is out of range"
     }
   }
 }
@@ -41,15 +45,6 @@ pub fn SymbolTable.position_of(self, id: StepId) -> Size? { @page.find(id) }
 
 pub fn SymbolTable.step(self, id: StepId) -> read Step? {
   @page.rows[try @page.find(id)].step.value
-}
-
-// Adds a step at the bottom, where it can't change any use.
-pub fn SymbolTable.append(edit self, take step: Step) -> StepId {
-  position = @size()
-  id = @page.insert(position, step)
-  @readers.add(@page, position)
-  @writers.add(@page, position)
-  id
 }
 
 // The step whose definition of `name` this step sees, whether or not it reads that name.
@@ -83,6 +78,13 @@ fn SymbolTable.lookup(self, position: Size, name: Str) -> StepId? {
 fn SymbolTable.left_by(self, writer: Size, name: Str) -> StepId? {
   row = @page.rows[writer]
   if row.step.defines.has(name) { row.id } else { none }
+}
+
+// The positions of the steps whose use of a name would mean a definition put just above `start`.
+// They run to the name's next writer and include it, since it reads before it writes.
+fn SymbolTable.reach(self, start: Size, name: Str) -> List<Size> {
+  end = if @writers.first_from(@page, name, start) is some(writer) { writer + 1 } else { @size() }
+  @readers.between(@page, name, start, end)
 }
 
 fn SymbolTable.visible_from(self, position: Size) -> List<Definition> {

@@ -51,3 +51,54 @@ test "steps can be found by id and by position" {
   expect table.id_at(1) == ids[1] and table.id_at(2) is none and table.id_at(-1) is none
   expect table.position_of(ids[1]) == 1 and table.step(ids[1]) == reads("x")
 }
+
+test "a new definition takes over the uses down to the next one, including that step's own" {
+  increment = Step(reads: ["x"], defines: ["x"])
+  var (table, ids) = table_of([defines("x"), reads("x"), reads("x"), increment, reads("x")])
+  inserted = table.insert(2, increment)
+  expect inserted.changes == [
+    Change { step: ids[2], name: "x", before: ids[0], after: inserted.id },
+    Change { step: ids[3], name: "x", before: ids[0], after: inserted.id },
+  ]
+}
+
+test "erasing a name that's already undefined changes nothing" {
+  var (table, _) = table_of([defines("x"), erases("x"), reads("x")])
+  expect table.insert(2, erases("x")).changes == []
+}
+
+test "removing an erasure brings the definition back, and removing that leaves none" {
+  var (table, ids) = table_of([defines("x"), erases("x"), reads("x")])
+  expect table.remove(ids[1]) == [Change { step: ids[2], name: "x", before: none, after: ids[0] }]
+  expect table.remove(ids[0]) == [Change { step: ids[2], name: "x", before: ids[0], after: none }]
+}
+
+test "changes are in page order, and then by name" {
+  var (table, ids) = table_of([reads("c"), Step(reads: ["b", "a"])])
+  changes = table.insert(0, Step(defines: ["b", "c", "a"])).changes
+  expect changes.map(each => (each.step, each.name))
+    == [(ids[0], "c"), (ids[1], "a"), (ids[1], "b")]
+}
+
+test "an insertion off the page is refused" {
+  var (table, ids) = table_of([reads("x")])
+  position = each(-1, 2, Int.min_value(), Int.max_value())
+  expect table.insert(position, defines("x")) fails :position_out_of_range(position)
+  expect table.ids() == ids
+}
+
+test "a removed step is unknown to every call" {
+  var (table, ids) = table_of([defines("x"), reads("x")])
+  gone = ids[0]
+  _ = table.remove(gone)
+  expect table.position_of(gone) is none and table.step(gone) is none
+  expect table.resolve(gone, "x") fails :unknown_step(gone)
+  expect table.visible_at(gone) fails :unknown_step(gone)
+  expect table.remove(gone) fails :unknown_step(gone)
+}
+
+test "a refusal says what was wrong" {
+  (_, ids) = table_of([Step()])
+  expect "{Refusal.unknown_step(ids[0])}" == "step #0 isn't in the table"
+  expect "{Refusal.position_out_of_range(-1)}" == "position -1 is out of range"
+}
