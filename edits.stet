@@ -40,6 +40,42 @@ pub fn SymbolTable.remove(edit self, id: StepId) -> List<Change> fails Refusal {
   @changes(watched)
 }
 
+// Moves a step so that it ends up at position `to`, from 0 to size() - 1.
+pub fn SymbolTable.move(edit self, id: StepId, to: Int) -> List<Change> fails Refusal {
+  from = @locate(id)
+  if not 0 <= to < @size() { fail Refusal.position_out_of_range(to) }
+
+  step = @page.rows[from].step
+  var watched = Watched()
+  @watch_reach(edit watched, from + 1, step.value)
+  @watch_reach(edit watched, if to < from { to } else { to + 1 }, step.value)
+  for name in step.reads { watched[Use { step: id, name }] = @lookup(from, name) }
+
+  @readers.remove(@page, from)
+  @writers.remove(@page, from)
+  @page.move(from, to)
+  @readers.add(@page, to)
+  @writers.add(@page, to)
+  @changes(watched)
+}
+
+// Gives a step new declarations. It keeps its id, so a use of a name that it still defines doesn't
+// change. Nor do its own uses, since they only depend on the steps above.
+pub fn SymbolTable.replace(edit self, id: StepId, take step: Step) -> List<Change> fails Refusal {
+  position = @locate(id)
+
+  var watched = Watched()
+  @watch_reach(edit watched, position + 1, @page.rows[position].step.value)
+  @watch_reach(edit watched, position + 1, step)
+
+  @readers.remove(@page, position)
+  @writers.remove(@page, position)
+  @page.replace(position, step)
+  @readers.add(@page, position)
+  @writers.add(@page, position)
+  @changes(watched)
+}
+
 fn SymbolTable.put(edit self, position: Size, take step: Step) -> StepId {
   id = @page.insert(position, step)
   @readers.add(@page, position)

@@ -95,10 +95,42 @@ test "a removed step is unknown to every call" {
   expect table.resolve(gone, "x") fails :unknown_step(gone)
   expect table.visible_at(gone) fails :unknown_step(gone)
   expect table.remove(gone) fails :unknown_step(gone)
+  expect table.move(gone, 0) fails :unknown_step(gone)
+  expect table.replace(gone, Step()) fails :unknown_step(gone)
 }
 
 test "a refusal says what was wrong" {
   (_, ids) = table_of([Step()])
   expect "{Refusal.unknown_step(ids[0])}" == "step #0 isn't in the table"
   expect "{Refusal.position_out_of_range(-1)}" == "position -1 is out of range"
+}
+
+test "a move reports the uses that it leaves, those that it takes over, and its own" {
+  increment = Step(reads: ["x"], defines: ["x"])
+  var (table, ids) = table_of([defines("x"), increment, reads("x"), defines("x"), reads("x")])
+  expect table.move(ids[1], 3) == [
+    Change { step: ids[2], name: "x", before: ids[1], after: ids[0] },
+    Change { step: ids[1], name: "x", before: ids[0], after: ids[3] },
+    Change { step: ids[4], name: "x", before: ids[3], after: ids[1] },
+  ]
+}
+
+test "a use that follows the moved step in both places isn't reported" {
+  var (table, ids) = table_of([Step(), defines("x"), Step(), reads("x")])
+  expect table.move(ids[1], each(0..3)) == []
+}
+
+test "a move off the page is refused" {
+  var (table, ids) = table_of([defines("x"), reads("x")])
+  to = each(-1, 2, Int.min_value(), Int.max_value())
+  expect table.move(ids[0], to) fails :position_out_of_range(to)
+  expect table.ids() == ids
+}
+
+test "replacing a step reports only the names that it stops or starts defining" {
+  var (table, ids) = table_of([Step(defines: ["a", "b"]), Step(reads: ["a", "b", "c"])])
+  expect table.replace(ids[0], Step(defines: ["b", "c"])) == [
+    Change { step: ids[1], name: "a", before: ids[0], after: none },
+    Change { step: ids[1], name: "c", before: none, after: ids[0] },
+  ]
 }
