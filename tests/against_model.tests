@@ -1,0 +1,122 @@
+import symbols { Step, StepId, SymbolTable }
+import ./model { Line }
+
+// With only three names, steps often share one.
+const names: List<Text> = ["a", "b", "c"]
+
+// A step's reads, definitions and erasures, with a bit for each name.
+type NameBits = Int where 0 <= it < 8
+type Shape { reads: NameBits, defines: NameBits, erases: NameBits }
+
+fn picked(bits: NameBits) -> List<Text> {
+  var chosen = List<Text>()
+  for bit, name in names {
+    if ((bits >> bit) & 1) == 1 { chosen.push(name) }
+  }
+
+  chosen
+}
+
+fn Shape.step(self) -> Step { Step(picked(@reads), picked(@defines), picked(@erases)) }
+
+fn Shape.line(self, id: StepId) -> Line {
+  Line { id, reads: picked(@reads), defines: picked(@defines), erases: picked(@erases) }
+}
+
+// Each number picks a position.
+type Edit = append(Shape) | insert(u8, Shape) | remove(u8) | move(u8, u8) | replace(u8, Shape)
+
+// The table and the model, edited together.
+type Pair { table: SymbolTable = SymbolTable(), lines: List<Line> = [] }
+
+fn Pair.apply(edit self, action: Edit) {
+  earlier = @lines
+  size = earlier.size
+  if size == 0 and action is :remove(_) | :move(_, _) | :replace(_, _) { return }
+
+  var reported = List<symbols.Change>()
+  match action {
+    :append(shape) => @lines.push(shape.line(@table.append(shape.step())))
+    :insert(pick, shape) => {
+      position = Int(pick) % (size + 1)
+      inserted = @table.insert(position, shape.step())
+      @lines.insert(position, shape.line(inserted.id))
+      reported = inserted.changes
+    }
+    :remove(pick) => reported = @table.remove(@lines.remove(Int(pick) % size).id)
+    :move(pick, target) => {
+      (from, to) = (Int(pick) % size, Int(target) % size)
+      reported = @table.move(earlier[from].id, to)
+      @lines = model.moved(earlier, from, to)
+    }
+    :replace(pick, shape) => {
+      edit line = @lines[Int(pick) % size]
+      reported = @table.replace(line.id, shape.step())
+      line = shape.line(line.id)
+    }
+  }
+
+  expect reported == model.changes(earlier, @lines)
+}
+
+fn Pair.compare(self) {
+  expect @table.ids() == @lines.map(line => line.id)
+  expect @table.visible_at_end() == model.visible(@lines)
+  for name in names {
+    definers = @lines.filter(line => line.defines.has(name))
+    expect @table.definitions_of(name) == definers.map(line => line.id)
+  }
+
+  for position, line in @lines {
+    expect @table.position_of(line.id) == position
+    expect @table.step(line.id) == Step(line.reads, line.defines, line.erases)
+    expect @table.visible_at(line.id) == model.visible(@lines[..position])
+    scope = model.run(@lines[..position])
+    for name in names { expect @table.resolve(line.id, name) == scope.get(name) }
+  }
+}
+
+test "the table agrees with the model after each edit" (edits: List<Edit>) {
+  var pair = Pair {}
+  for action in edits {
+    pair.apply(action)
+    pair.compare()
+  }
+}
+
+// The eight things that a step can declare about one name.
+fn one_name_shapes() -> List<Shape> {
+  List.filled_by(8, n => Shape { reads: n & 1, defines: (n >> 1) & 1, erases: (n >> 2) & 1 })
+}
+
+// Every page of `size` steps that's about one name.
+fn small_pages(size: Size) -> List<Pair> {
+  var pages: List<Pair> = [Pair {}]
+  for _ in 0..size {
+    pages = pages.flat_map(page => one_name_shapes().map(shape => page.after(:append(shape))))
+  }
+
+  pages
+}
+
+fn Pair.after(self, action: Edit) -> Pair {
+  var pair = self
+  pair.apply(action)
+  pair
+}
+
+test "every edit of every page of four steps agrees with the model" {
+  set_time_limit(120s)
+  for page in small_pages(4) {
+    page.compare()
+    for position in 0..=4 {
+      for shape in one_name_shapes() { _ = page.after(:insert(u8(position), shape)) }
+    }
+
+    for position in 0..4 {
+      _ = page.after(:remove(u8(position)))
+      for to in 0..4 { _ = page.after(:move(u8(position), u8(to))) }
+      for shape in one_name_shapes() { _ = page.after(:replace(u8(position), shape)) }
+    }
+  }
+}

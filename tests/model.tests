@@ -1,0 +1,53 @@
+// A plain version of the table, written from SPEC.md. It runs the whole page from the top for each
+// question, as a notebook would, and calls nothing of the package's.
+
+import symbols { Change, Definition, StepId }
+
+pub data Line { id: StepId, reads: List<Text>, defines: List<Text>, erases: List<Text> }
+
+// One use, and the definition that it found.
+pub data Binding { step: StepId, name: Text, definition: StepId? }
+
+// The names that are defined once these lines have run.
+pub fn run(lines: [Line]) -> Map<Text, StepId> {
+  var scope = Map<Text, StepId>()
+  for line in lines {
+    for name in line.erases { scope.swap_remove(name) }
+    for name in line.defines { scope[name] = line.id }
+  }
+
+  scope
+}
+
+pub fn visible(lines: [Line]) -> List<Definition> {
+  run(lines).map((name, step) => Definition { step, name }).sorted_by(each => each.name[..])
+}
+
+// Every use, in page order and then by name.
+pub fn bindings(lines: [Line]) -> List<Binding> {
+  var found = List<Binding>()
+  for position, line in lines {
+    scope = run(lines[..position])
+    for name in line.reads.sorted() {
+      found.push(Binding { step: line.id, name, definition: scope.get(name) })
+    }
+  }
+
+  found
+}
+
+pub fn changes(earlier: [Line], later: [Line]) -> List<Change> {
+  old_bindings = bindings(earlier)
+  bindings(later).filter_map(now => {
+    was = try old_bindings.first_where(each => each.step == now.step and each.name == now.name)
+    if was.definition == now.definition { return none }
+    Change { step: now.step, name: now.name, before: was.definition, after: now.definition }
+  })
+}
+
+pub fn moved(lines: [Line], from: Int, to: Int) -> List<Line> {
+  var reordered = copy lines
+  line = reordered.remove(from)
+  reordered.insert(to, line)
+  reordered
+}
