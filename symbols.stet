@@ -65,6 +65,39 @@ pub fn SymbolTable.definitions_of(self, name: Str) -> List<StepId> {
   @writers.between(@page, name, 0, @size()).filter_map(writer => @left_by(writer, name))
 }
 
+// The steps whose use of `name` means this step's definition, from the top.
+pub fn SymbolTable.uses_of(self, id: StepId, name: Str) -> List<StepId> fails Refusal {
+  position = @locate(id)
+  if not @page.rows[position].step.defines.has(name) { return [] }
+  @reach(position + 1, name).map(reader => @page.rows[reader].id)
+}
+
+// The definitions that no use means, from the top, and in the order that each step gave them.
+pub fn SymbolTable.unused_definitions(self) -> List<Definition> {
+  var unused = List<Definition>()
+  for position, row in @page.rows {
+    for name in row.step.defines {
+      if @first_reached(position + 1, name) is none {
+        unused.push(Definition { step: row.id, name })
+      }
+    }
+  }
+
+  unused
+}
+
+// The uses that mean nothing, from the top, and in the order that each step gave them.
+pub fn SymbolTable.undefined_uses(self) -> List<Use> {
+  var undefined = List<Use>()
+  for position, row in @page.rows {
+    for name in row.step.reads {
+      if @lookup(position, name) is none { undefined.push(Use { step: row.id, name }) }
+    }
+  }
+
+  undefined
+}
+
 fn SymbolTable.locate(self, id: StepId) -> Size fails Refusal {
   @page.find(id) else fail Refusal.unknown_step(id)
 }
@@ -81,10 +114,19 @@ fn SymbolTable.left_by(self, writer: Size, name: Str) -> StepId? {
 }
 
 // The positions of the steps whose use of a name would mean a definition put just above `start`.
-// They run to the name's next writer and include it, since it reads before it writes.
 fn SymbolTable.reach(self, start: Size, name: Str) -> List<Size> {
-  end = if @writers.first_from(@page, name, start) is some(writer) { writer + 1 } else { @size() }
-  @readers.between(@page, name, start, end)
+  @readers.between(@page, name, start, @reach_end(start, name))
+}
+
+// The first of those, without listing the rest.
+fn SymbolTable.first_reached(self, start: Size, name: Str) -> Size? {
+  reader = try @readers.first_from(@page, name, start)
+  if reader < @reach_end(start, name) { reader } else { none }
+}
+
+// The reach includes the name's next writer, since a step reads before it writes.
+fn SymbolTable.reach_end(self, start: Size, name: Str) -> Size {
+  if @writers.first_from(@page, name, start) is some(writer) { writer + 1 } else { @size() }
 }
 
 fn SymbolTable.visible_from(self, position: Size) -> List<Definition> {

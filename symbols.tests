@@ -94,6 +94,7 @@ test "a removed step is unknown to every call" {
   expect table.position_of(gone) is none and table.step(gone) is none
   expect table.resolve(gone, "x") fails :unknown_step(gone)
   expect table.visible_at(gone) fails :unknown_step(gone)
+  expect table.uses_of(gone, "x") fails :unknown_step(gone)
   expect table.remove(gone) fails :unknown_step(gone)
   expect table.move(gone, 0) fails :unknown_step(gone)
   expect table.replace(gone, Step()) fails :unknown_step(gone)
@@ -133,4 +134,19 @@ test "replacing a step reports only the names that it stops or starts defining" 
     Change { step: ids[1], name: "a", before: ids[0], after: none },
     Change { step: ids[1], name: "c", before: none, after: ids[0] },
   ]
+}
+
+test "a definition is unused if it's redefined or erased before anything reads it" {
+  increment = Step(reads: ["x"], defines: ["x"])
+  (table, ids) = table_of([defines("x"), defines("x"), increment, erases("x"), reads("x")])
+  expect table.unused_definitions()
+    == [Definition { step: ids[0], name: "x" }, Definition { step: ids[2], name: "x" }]
+
+  expect table.uses_of(ids[1], "x") == [ids[2]] and table.uses_of(ids[3], "x") == []
+}
+
+test "a use is undefined above the first definition and below an erasure" {
+  (table, ids) = table_of([Step(["x"], ["x"]), reads("x"), erases("x"), reads("x"), erases("y")])
+  expect table.undefined_uses()
+    == [Use { step: ids[0], name: "x" }, Use { step: ids[3], name: "x" }]
 }

@@ -1,3 +1,4 @@
+import random
 import symbols { Step, StepId, SymbolTable }
 import ./model { Line }
 
@@ -62,6 +63,8 @@ fn Pair.apply(edit self, action: Edit) {
 fn Pair.compare(self) {
   expect @table.ids() == @lines.map(line => line.id)
   expect @table.visible_at_end() == model.visible(@lines)
+  expect @table.unused_definitions() == model.unused(@lines)
+  expect @table.undefined_uses() == model.undefined(@lines)
   for name in names {
     definers = @lines.filter(line => line.defines.has(name))
     expect @table.definitions_of(name) == definers.map(line => line.id)
@@ -72,17 +75,44 @@ fn Pair.compare(self) {
     expect @table.step(line.id) == Step(line.reads, line.defines, line.erases)
     expect @table.visible_at(line.id) == model.visible(@lines[..position])
     scope = model.run(@lines[..position])
-    for name in names { expect @table.resolve(line.id, name) == scope.get(name) }
+    for name in names {
+      expect @table.resolve(line.id, name) == scope.get(name)
+      expect @table.uses_of(line.id, name) == model.uses_of(@lines, line.id, name)
+    }
   }
 }
 
-test "the table agrees with the model after each edit" (edits: List<Edit>) {
+// The model is too slow to answer every question after each of hundreds of edits.
+type Edits = List<Edit> where it.size <= 40
+
+test "the table agrees with the model after each edit" (edits: Edits) {
+  set_time_limit(120s)
   var pair = Pair {}
   for action in edits {
     pair.apply(action)
     pair.compare()
   }
 }
+
+// Generated steps mention most names, so a definition seldom reaches far. These mention few.
+test "the table agrees with the model over a long run of sparse steps" {
+  set_time_limit(120s)
+  var rng = random.new(each(1, 2, 3)), pair = Pair {}
+  for count in 1..=400 {
+    shape = Shape { reads: few(edit rng), defines: few(edit rng), erases: few(edit rng) }
+    (pick, target) = (u8(rng.below(256)), u8(rng.below(256)))
+    pair.apply(match rng.below(7) {
+      0 | 1 => :insert(pick, shape)
+      2 => :remove(pick)
+      3 => :replace(pick, shape)
+      else => :move(pick, target)
+    })
+
+    if count % 20 == 0 { pair.compare() }
+  }
+}
+
+fn few(edit rng: random.Rng) -> NameBits { rng.below(8) & rng.below(8) & rng.below(8) }
 
 // The eight things that a step can declare about one name.
 fn one_name_shapes() -> List<Shape> {

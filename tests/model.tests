@@ -1,7 +1,7 @@
 // A plain version of the table, written from SPEC.md. It runs the whole page from the top for each
 // question, as a notebook would, and calls nothing of the package's.
 
-import symbols { Change, Definition, StepId }
+import symbols { Change, Definition, StepId, Use }
 
 pub data Line { id: StepId, reads: List<Text>, defines: List<Text>, erases: List<Text> }
 
@@ -11,12 +11,13 @@ pub data Binding { step: StepId, name: Text, definition: StepId? }
 // The names that are defined once these lines have run.
 pub fn run(lines: [Line]) -> Map<Text, StepId> {
   var scope = Map<Text, StepId>()
-  for line in lines {
-    for name in line.erases { scope.swap_remove(name) }
-    for name in line.defines { scope[name] = line.id }
-  }
-
+  for line in lines { run_line(edit scope, line) }
   scope
+}
+
+fn run_line(edit scope: Map<Text, StepId>, line: Line) {
+  for name in line.erases { scope.swap_remove(name) }
+  for name in line.defines { scope[name] = line.id }
 }
 
 pub fn visible(lines: [Line]) -> List<Definition> {
@@ -25,15 +26,32 @@ pub fn visible(lines: [Line]) -> List<Definition> {
 
 // Every use, in page order and then by name.
 pub fn bindings(lines: [Line]) -> List<Binding> {
-  var found = List<Binding>()
-  for position, line in lines {
-    scope = run(lines[..position])
+  var found = List<Binding>(), scope = Map<Text, StepId>()
+  for line in lines {
     for name in line.reads.sorted() {
       found.push(Binding { step: line.id, name, definition: scope.get(name) })
     }
+
+    run_line(edit scope, line)
   }
 
   found
+}
+
+pub fn uses_of(lines: [Line], id: StepId, name: Str) -> List<StepId> {
+  bindings(lines).filter(each => each.name == name and each.definition == id).map(each => each.step)
+}
+
+pub fn unused(lines: [Line]) -> List<Definition> {
+  lines
+    .flat_map(line => line.defines.map(name => Definition { step: line.id, name }))
+    .filter(each => uses_of(lines, each.step, each.name).is_empty())
+}
+
+pub fn undefined(lines: [Line]) -> List<Use> {
+  bindings(lines)
+    .filter(each => each.definition is none)
+    .map(each => Use { step: each.step, name: each.name })
 }
 
 pub fn changes(earlier: [Line], later: [Line]) -> List<Change> {
