@@ -5,7 +5,7 @@
 
 pub module
 
-part edits
+part edits, safe_range
 
 import ./index { Index }
 import ./page as pages { Page }

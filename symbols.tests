@@ -95,6 +95,7 @@ test "a removed step is unknown to every call" {
   expect table.resolve(gone, "x") fails :unknown_step(gone)
   expect table.visible_at(gone) fails :unknown_step(gone)
   expect table.uses_of(gone, "x") fails :unknown_step(gone)
+  expect table.safe_range(gone) fails :unknown_step(gone)
   expect table.remove(gone) fails :unknown_step(gone)
   expect table.move(gone, 0) fails :unknown_step(gone)
   expect table.replace(gone, Step()) fails :unknown_step(gone)
@@ -149,4 +150,38 @@ test "a use is undefined above the first definition and below an erasure" {
   (table, ids) = table_of([Step(["x"], ["x"]), reads("x"), erases("x"), reads("x"), erases("y")])
   expect table.undefined_uses()
     == [Use { step: ids[0], name: "x" }, Use { step: ids[3], name: "x" }]
+}
+
+fn range_of(page: [Step], position: Size) -> (Size, Size) {
+  (table, ids) = table_of(page)
+  range = table.safe_range(ids[position])
+  (range.first, range.last)
+}
+
+test "a step stays between the definition that it reads and the first use of its own" {
+  middle = Step(reads: ["a"], defines: ["b"])
+  expect range_of([Step(), defines("a"), Step(), middle, Step(), reads("b")], 3) == (2, 4)
+}
+
+test "a step that's alone, or shares no names, can go anywhere" {
+  expect range_of([Step(["x"], ["x"])], 0) == (0, 0)
+  expect range_of([defines("x"), Step(["y"], ["z"]), reads("x")], 1) == (0, 2)
+}
+
+test "two definitions can pass each other only if neither is used" {
+  expect range_of([defines("x"), defines("x")], 0) == (0, 1)
+  expect range_of([defines("x"), defines("x"), reads("x")], 0) == (0, 0)
+  expect range_of([defines("x"), defines("x"), reads("x")], 1) == (1, 1)
+}
+
+test "erasures and undefined uses can pass each other" {
+  page = [defines("x"), erases("x"), reads("x"), erases("x"), reads("x")]
+  expect range_of(page, 2) == (2, 4)
+  expect range_of(page, 3) == (0, 4)
+}
+
+test "the range stops at the first unsafe position, even if there's a safe one beyond" {
+  var (table, ids) = table_of([defines("x"), defines("x"), reads("x")])
+  expect table.safe_range(ids[0]).last == 0
+  expect table.move(ids[0], 2) == []
 }

@@ -74,6 +74,7 @@ fn Pair.compare(self) {
     expect @table.position_of(line.id) == position
     expect @table.step(line.id) == Step(line.reads, line.defines, line.erases)
     expect @table.visible_at(line.id) == model.visible(@lines[..position])
+    expect @table.safe_range(line.id) == model.safe_range(@lines, position)
     scope = model.run(@lines[..position])
     for name in names {
       expect @table.resolve(line.id, name) == scope.get(name)
@@ -147,6 +148,15 @@ test "every edit of every page of four steps agrees with the model" {
       _ = page.after(:remove(u8(position)))
       for to in 0..4 { _ = page.after(:move(u8(position), u8(to))) }
       for shape in one_name_shapes() { _ = page.after(:replace(u8(position), shape)) }
+    }
+  }
+}
+
+test "every safe range on every page of five steps agrees with the model" {
+  set_time_limit(120s)
+  for page in small_pages(5) {
+    for position, line in page.lines {
+      expect page.table.safe_range(line.id) == model.safe_range(page.lines, position)
     }
   }
 }

@@ -1,7 +1,7 @@
 // A plain version of the table, written from SPEC.md. It runs the whole page from the top for each
 // question, as a notebook would, and calls nothing of the package's.
 
-import symbols { Change, Definition, StepId, Use }
+import symbols { Change, Definition, SafeRange, StepId, Use }
 
 pub data Line { id: StepId, reads: List<Text>, defines: List<Text>, erases: List<Text> }
 
@@ -68,4 +68,16 @@ pub fn moved(lines: [Line], from: Int, to: Int) -> List<Line> {
   line = reordered.remove(from)
   reordered.insert(to, line)
   reordered
+}
+
+// Tries each move in turn, outward from the step's position.
+pub fn safe_range(lines: [Line], from: Size) -> SafeRange {
+  var first = from, last = from
+  while first > 0 and is_safe(lines, from, first - 1) { first -= 1 }
+  while last + 1 < lines.size and is_safe(lines, from, last + 1) { last += 1 }
+  SafeRange { first, last }
+}
+
+fn is_safe(lines: [Line], from: Int, to: Int) -> Bool {
+  changes(lines, moved(lines, from, to)).is_empty()
 }

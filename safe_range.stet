@@ -1,0 +1,97 @@
+// How far a step can move without changing any use.
+//
+// Each name that the step reads or writes sets a limit in each direction, and the nearest ones win.
+// Two writers of a name can pass each other if no use can tell.
+
+part of symbols
+
+// The positions from `first` to `last`, including both. They always include the step's own.
+pub data SafeRange { first: Size, last: Size }
+
+// The widest run of positions that a step can be moved to without changing any use. A position
+// beyond it may happen to be safe too, but the step can't get there without passing one that isn't.
+pub fn SymbolTable.safe_range(self, id: StepId) -> SafeRange fails Refusal {
+  position = @locate(id)
+  step = @page.rows[position].step
+
+  var first: Size = 0, last: Size = @size() - 1
+  for name in step.reads {
+    first = max(first, @top_for_reader(position, name))
+    last = min(last, @bottom_for_reader(position, name))
+  }
+
+  for name in step.names(:writer) {
+    first = max(first, @top_for_writer(position, name))
+    last = min(last, @bottom_for_writer(position, name))
+  }
+
+  SafeRange { first, last }
+}
+
+// A reader stays below the first writer that hides something else from it.
+fn SymbolTable.top_for_reader(self, position: Size, name: Str) -> Size {
+  @top_while_it_means(@writers, position, name, @lookup(position, name))
+}
+
+// A reader stays above the first writer that would show it something else.
+fn SymbolTable.bottom_for_reader(self, position: Size, name: Str) -> Size {
+  seen = @lookup(position, name)
+  var start = position + 1
+  while @writers.first_from(@page, name, start) is some(writer) {
+    if @left_by(writer, name) != seen { return writer - 1 }
+    start = writer + 1
+  }
+
+  @size() - 1
+}
+
+// A writer stays below any reader that would then see something else. If a reader depends on it, it
+// stays below the previous writer too.
+fn SymbolTable.top_for_writer(self, position: Size, name: Str) -> Size {
+  top = @top_while_it_means(@readers, position, name, @left_by(position, name))
+  if @first_dependent(position, name) is none { return top }
+  previous = @writers.last_above(@page, name, position) else return top
+  max(top, previous + 1)
+}
+
+// A writer stays above any reader that depends on it, and above any writer whose own readers would
+// then see something else.
+fn SymbolTable.bottom_for_writer(self, position: Size, name: Str) -> Size {
+  if @first_dependent(position, name) is some(reader) { return reader - 1 }
+
+  left = @left_by(position, name)
+  var start = position + 1
+  while @writers.first_from(@page, name, start) is some(writer) {
+    if @left_by(writer, name) != left and @first_reached(writer + 1, name) is not none {
+      return writer - 1
+    }
+
+    start = writer + 1
+  }
+
+  @size() - 1
+}
+
+// Goes up through a name's steps in `index`, and stops below one to which it means something else.
+fn SymbolTable.top_while_it_means(
+  self,
+  index: Index,
+  position: Size,
+  name: Str,
+  expected: StepId?,
+) -> Size {
+  var end = position
+  while index.last_above(@page, name, end) is some(other) {
+    if @lookup(other, name) != expected { return other + 1 }
+    end = other
+  }
+
+  0
+}
+
+// The first reader that would see something else without this writer. Erasing a name that's already
+// undefined makes no difference to any.
+fn SymbolTable.first_dependent(self, writer: Size, name: Str) -> Size? {
+  if @lookup(writer, name) == @left_by(writer, name) { return none }
+  @first_reached(writer + 1, name)
+}
