@@ -1,0 +1,77 @@
+// Runs every call on a page of 100,000 steps and on a step with 100,000 names, checks the answers,
+// and prints how long each took.
+
+import random
+import symbols { SafeRange, Step, StepId, SymbolTable }
+
+const size = 100_000
+const edit_count = 1000
+
+fn timed(label: Str, work: fn() -> Bool fails symbols.Refusal) {
+  start = Clock.monotonic()
+  if not work() { panic("wrong answer: {label}") }
+  Console.print("{label}: {Clock.monotonic() - start}")
+}
+
+// Each step reads the settings and one of a thousand columns, and redefines that column.
+fn column_step(n: Int) -> Step {
+  column = "column {n % 1000}"
+  Step(reads: ["settings", column], defines: [column])
+}
+
+fn long_page() {
+  var table = SymbolTable(), rng = random.new(1), added = List<StepId>()
+  settings = table.append(Step(defines: ["settings"]))
+  timed("append {size} steps", () => {
+    for n in 0..size { _ = table.append(column_step(n)) }
+    table.size() == size + 1
+  })
+
+  timed("list the visible, unused and undefined", () => {
+    table.visible_at_end().size == 1001
+      and table.unused_definitions().size == 1000
+      and table.undefined_uses().size == 1000
+  })
+
+  ids = table.ids()
+  timed("find every safe range", () => {
+    ids[1001..size - 1000].all(id => {
+      range = table.safe_range(id)
+      range.last - range.first == 1998
+    })
+  })
+
+  timed("insert {edit_count} steps", () => {
+    for n in 0..edit_count {
+      inserted = table.insert(1 + rng.below(size - 1000), column_step(n))
+      if inserted.changes.size != 1 { return false }
+      added.push(inserted.id)
+    }
+
+    true
+  })
+
+  timed("move them", () => added.all(id => table.move(id, 1 + rng.below(size)).size <= 3))
+  timed("replace them", () => added.all(id => table.replace(id, column_step(0)).size <= 2))
+  timed("remove them", () => added.all(id => table.remove(id).size <= 1) and table.ids() == ids)
+  timed("remove a definition that every step uses", () => table.remove(settings).size == size)
+  timed("find a safe range that passes every step", () => {
+    erasure = table.append(Step(erases: ["settings"]))
+    table.safe_range(erasure) == SafeRange { first: 0, last: size }
+  })
+}
+
+fn wide_step() {
+  names = List.filled_by(size, n => "column {n}")
+  var table = SymbolTable()
+  load = table.append(Step(defines: names))
+  _ = table.append(Step(reads: names))
+  timed("move a step that defines {size} names", () => {
+    table.safe_range(load).last == 0 and table.move(load, 1).size == size
+  })
+}
+
+fn main() {
+  long_page()
+  wide_step()
+}
