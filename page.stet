@@ -20,10 +20,20 @@ pub type Page {
   // Where each id's row is. A removed step's entry goes stale, and stays to keep its number taken.
   positions: List<Size>,
 }
+  claim every position, row in @rows {
+    row.id.number < @positions.size and @positions[row.id.number] == position
+  }
 
-pub fn Page.new() -> Page { Page { rows: [], positions: [] } }
+pub fn Page.new() -> Page {
+  claim result.rows.is_empty()
+
+  Page { rows: [], positions: [] }
+}
 
 pub fn Page.find(self, id: StepId) -> Size? {
+  claim (result is not none) == @has(id)
+  claim if result is some(position) { position == @position(id) }
+
   position = try @positions.get(id.number)
   if @rows.get(position) is some(row) and row.id == id { position } else { none }
 }
@@ -33,6 +43,11 @@ pub fn Page.position(self, id: StepId) -> Size { @positions[id.number] }
 
 pub fn Page.insert(edit self, position: Size, take step: Step) -> StepId {
   require position <= @rows.size
+  claim not (old self).has_issued(result) and @has(result)
+  claim position < @rows.size and @rows[position].id == result
+  claim identical(@rows[position].step.value, old step)
+  claim identical(@rows.without(position), old @rows)
+  claim differ_only_in(old self, self, result)
 
   id = StepId { number: @positions.size }
   @positions.push(position)
@@ -43,6 +58,9 @@ pub fn Page.insert(edit self, position: Size, take step: Step) -> StepId {
 
 pub fn Page.remove(edit self, position: Size) {
   require position < @rows.size
+  claim identical(@rows, (old @rows).without(position))
+  claim not @has((old @rows)[position].id)
+  claim differ_only_in(old self, self, (old @rows)[position].id)
 
   @rows.remove(position)
   renumber(edit @positions, @rows, position, @rows.size)
@@ -51,6 +69,9 @@ pub fn Page.remove(edit self, position: Size) {
 // The step that was at `from` ends up at `to`.
 pub fn Page.move(edit self, from: Size, to: Size) {
   require from < @rows.size, to < @rows.size
+  claim @rows.size == old @rows.size and identical(@rows[to], (old @rows)[from])
+  claim identical(@rows.without(to), (old @rows).without(from))
+  claim differ_only_in(old self, self, @rows[to].id)
 
   row = @rows.remove(from)
   @rows.insert(to, row)
@@ -59,10 +80,57 @@ pub fn Page.move(edit self, from: Size, to: Size) {
 
 pub fn Page.replace(edit self, position: Size, take step: Step) {
   require position < @rows.size
+  claim @rows.size == old @rows.size and @rows[position].id == (old @rows)[position].id
+  claim identical(@rows[position].step.value, old step)
+  claim identical(@rows.without(position), (old @rows).without(position))
+  claim differ_only_in(old self, self, @rows[position].id)
 
   @rows[position].step = Frozen.of(step)
 }
 
 fn renumber(edit positions: [Size], rows: [Row], start: Size, end: Size) {
-  for position in start..end { positions[rows[position].id.number] = position }
+  proved require start <= end <= rows.size
+  proved require every j in 0..rows.size {
+    every i in 0..j { rows[i].id.number != rows[j].id.number }
+  }
+
+  proved require every position, row in rows {
+    row.id.number < positions.size
+      and (start <= position < end or positions[row.id.number] == position)
+  }
+
+  claim every position, row in rows { positions[row.id.number] == position }
+
+  for position in start..end {
+    invariant every at, row in rows { position <= at < end or positions[row.id.number] == at }
+
+    positions[rows[position].id.number] = position
+  }
+}
+
+// The claims are written in terms of these definitions, which are never compiled.
+
+pub spec fn Page.has(self, id: StepId) -> Bool {
+  @has_issued(id) and @position(id) < @rows.size and @rows[@position(id)].id == id
+}
+
+// Whether the id has ever been given to a step.
+pub spec fn Page.has_issued(self, id: StepId) -> Bool { id.number < @positions.size }
+
+// Every step but the edited one is on both pages, with the same declarations and in the same order.
+pub spec fn differ_only_in(earlier: Page, later: Page, edited: StepId) -> Bool {
+  earlier.positions.size <= later.positions.size
+    and (every id: StepId { id == edited or earlier.has(id) == later.has(id) })
+    and (every id: StepId {
+      if id != edited and earlier.has(id) {
+        identical(earlier.rows[earlier.position(id)], later.rows[later.position(id)])
+      }
+    })
+    and every a: StepId {
+      every b: StepId {
+        if a != edited and b != edited and earlier.has(a) and earlier.has(b) {
+          (earlier.position(a) < earlier.position(b)) == (later.position(a) < later.position(b))
+        }
+      }
+    }
 }
