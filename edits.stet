@@ -37,6 +37,8 @@ pub fn SymbolTable.remove(edit self, id: StepId) -> List<Change> fails Refusal {
   @readers.remove(@page, position)
   @writers.remove(@page, position)
   @page.remove(position)
+  proof @readers.survives_edit(old @page, @page, id)
+  proof @writers.survives_edit(old @page, @page, id)
   @changes(watched)
 }
 
@@ -54,6 +56,8 @@ pub fn SymbolTable.move(edit self, id: StepId, to: Int) -> List<Change> fails Re
   @readers.remove(@page, from)
   @writers.remove(@page, from)
   @page.move(from, to)
+  proof @readers.survives_edit(old @page, @page, id)
+  proof @writers.survives_edit(old @page, @page, id)
   @readers.add(@page, to)
   @writers.add(@page, to)
   @changes(watched)
@@ -71,6 +75,8 @@ pub fn SymbolTable.replace(edit self, id: StepId, take step: Step) -> List<Chang
   @readers.remove(@page, position)
   @writers.remove(@page, position)
   @page.replace(position, step)
+  proof @readers.survives_edit(old @page, @page, id)
+  proof @writers.survives_edit(old @page, @page, id)
   @readers.add(@page, position)
   @writers.add(@page, position)
   @changes(watched)
@@ -78,6 +84,8 @@ pub fn SymbolTable.replace(edit self, id: StepId, take step: Step) -> List<Chang
 
 fn SymbolTable.put(edit self, position: Size, take step: Step) -> StepId {
   id = @page.insert(position, step)
+  proof @readers.survives_edit(old @page, @page, id)
+  proof @writers.survives_edit(old @page, @page, id)
   @readers.add(@page, position)
   @writers.add(@page, position)
   id

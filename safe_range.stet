@@ -80,6 +80,8 @@ fn SymbolTable.top_while_it_means(
   name: Str,
   expected: StepId?,
 ) -> Size {
+  proved require index.covers(@page)
+
   var end = position
   while index.last_above(@page, name, end) is some(other) {
     if @lookup(other, name) != expected { return other + 1 }

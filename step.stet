@@ -19,8 +19,17 @@ pub fn Step.new(reads: [Text] = [], defines: [Text] = [], erases: [Text] = []) -
 pub type Role = reader | writer
 
 internal fn Step.names(self, role: Role) -> Set<Text> {
+  claim every name: Text { result.has(name) == @mentions(role, name) }
+
   match role {
     :reader => @reads
     :writer => @defines.union(@erases)
+  }
+}
+
+internal spec fn Step.mentions(self, role: Role, name: Str) -> Bool {
+  match role {
+    :reader => @reads.has(name)
+    :writer => @defines.has(name) or @erases.has(name)
   }
 }

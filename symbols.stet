@@ -29,6 +29,8 @@ Refusal is Shown {
 }
 
 pub type SymbolTable { page: Page, readers: Index, writers: Index }
+  claim @readers.role == :reader and @readers.covers(@page)
+  claim @writers.role == :writer and @writers.covers(@page)
 
 pub fn SymbolTable.new() -> SymbolTable {
   SymbolTable { page: Page.new(), readers: Index.new(:reader), writers: Index.new(:writer) }
