@@ -17,7 +17,11 @@ pub fn Index.new(role: Role) -> Index {
   Index { role, lists: Map() }
 }
 
-pub fn Index.names(self) -> List<Text> { @lists.keys() }
+pub fn Index.names(self) -> List<Text> {
+  claim every name: Text { @list(name).is_empty() or result.has(name) }
+
+  @lists.keys()
+}
 
 pub fn Index.add(edit self, page: Page, position: Size) {
   proved require position < page.rows.size and @covers_all_but(page, page.rows[position].id)

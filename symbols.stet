@@ -5,7 +5,7 @@
 
 pub module
 
-part edits, safe_range
+part edits, safe_range, meaning, proofs/lemmas
 
 import ./index { Index }
 import ./page as pages { Page }
@@ -51,34 +51,83 @@ pub fn SymbolTable.step(self, id: StepId) -> read Step? {
 
 // The step whose definition of `name` this step sees, whether or not it reads that name.
 pub fn SymbolTable.resolve(self, id: StepId, name: Str) -> StepId? fails Refusal {
+  claim fails == not @page.has(id)
+  claim if succeeds { result == seen_by(@page, id, name) }
+
   @lookup(@locate(id), name)
 }
 
 // The definitions that a step sees, sorted by name. They don't include its own.
 pub fn SymbolTable.visible_at(self, id: StepId) -> List<Definition> fails Refusal {
+  claim fails == not @page.has(id)
+  claim if succeeds { is_all_visible(result, @page, @page.position(id)) }
+
   @visible_from(@locate(id))
 }
 
 // The definitions that a step would see if it were appended, sorted by name.
-pub fn SymbolTable.visible_at_end(self) -> List<Definition> { @visible_from(@size()) }
+pub fn SymbolTable.visible_at_end(self) -> List<Definition> {
+  claim is_all_visible(result, @page, @size())
+
+  @visible_from(@size())
+}
 
 // The steps that define a name, from the top, whether or not it's later erased or redefined.
 pub fn SymbolTable.definitions_of(self, name: Str) -> List<StepId> {
+  claim every id: StepId {
+    result.has(id) == (@page.has(id) and defines_at(@page, @page.position(id), name))
+  }
+
   @writers.between(@page, name, 0, @size()).filter_map(writer => @left_by(writer, name))
 }
 
 // The steps whose use of `name` means this step's definition, from the top.
 pub fn SymbolTable.uses_of(self, id: StepId, name: Str) -> List<StepId> fails Refusal {
+  claim fails == not @page.has(id)
+  claim if succeeds {
+    every user: StepId {
+      result.has(user) == (is_use(@page, user, name) and seen_by(@page, user, name) == id)
+    }
+  }
+
   position = @locate(id)
+  proof reach_is_uses(@page, position, name)
   if not @page.rows[position].step.defines.has(name) { return [] }
   @reach(position + 1, name).map(reader => @page.rows[reader].id)
 }
 
 // The definitions that no use means, from the top, and in the order that each step gave them.
 pub fn SymbolTable.unused_definitions(self) -> List<Definition> {
+  claim every found in result { is_unused(@page, found.step, found.name) }
+  claim every step: StepId {
+    every name: Text {
+      if is_unused(@page, step, name) { result.has(Definition { step, name }) }
+    }
+  }
+
   var unused = List<Definition>()
   for position, row in @page.rows {
+    invariant every found in unused { is_unused(@page, found.step, found.name) }
+    invariant every step: StepId {
+      every name: Text {
+        if is_unused(@page, step, name) and @page.position(step) < position {
+          unused.has(Definition { step, name })
+        }
+      }
+    }
+
     for name in row.step.defines {
+      invariant every found in unused { is_unused(@page, found.step, found.name) }
+      invariant every step: StepId {
+        every other: Text {
+          if is_unused(@page, step, other)
+              and (@page.position(step) < position or (step == row.id and not _rest.has(other))) {
+            unused.has(Definition { step, name: other })
+          }
+        }
+      }
+
+      proof reach_is_uses(@page, position, name)
       if @first_reached(position + 1, name) is none {
         unused.push(Definition { step: row.id, name })
       }
@@ -90,9 +139,35 @@ pub fn SymbolTable.unused_definitions(self) -> List<Definition> {
 
 // The uses that mean nothing, from the top, and in the order that each step gave them.
 pub fn SymbolTable.undefined_uses(self) -> List<Use> {
+  claim every found in result { is_undefined(@page, found.step, found.name) }
+  claim every step: StepId {
+    every name: Text {
+      if is_undefined(@page, step, name) { result.has(Use { step, name }) }
+    }
+  }
+
   var undefined = List<Use>()
   for position, row in @page.rows {
+    invariant every found in undefined { is_undefined(@page, found.step, found.name) }
+    invariant every step: StepId {
+      every name: Text {
+        if is_undefined(@page, step, name) and @page.position(step) < position {
+          undefined.has(Use { step, name })
+        }
+      }
+    }
+
     for name in row.step.reads {
+      invariant every found in undefined { is_undefined(@page, found.step, found.name) }
+      invariant every step: StepId {
+        every other: Text {
+          if is_undefined(@page, step, other)
+              and (@page.position(step) < position or (step == row.id and not _rest.has(other))) {
+            undefined.has(Use { step, name: other })
+          }
+        }
+      }
+
       if @lookup(position, name) is none { undefined.push(Use { step: row.id, name }) }
     }
   }
@@ -106,7 +181,11 @@ fn SymbolTable.locate(self, id: StepId) -> Size fails Refusal {
 
 // What a name means to a step at `position`.
 fn SymbolTable.lookup(self, position: Size, name: Str) -> StepId? {
-  @left_by(try @writers.last_above(@page, name, position), name)
+  claim if position <= @size() { result == meaning(@page, position, name) }
+
+  writer = @writers.last_above(@page, name, position)
+  proof carries_down(@page, (writer else -1) + 1, min(position, @size()), name)
+  @left_by(try writer, name)
 }
 
 // What a name means just below one of its writers.
@@ -117,11 +196,19 @@ fn SymbolTable.left_by(self, writer: Size, name: Str) -> StepId? {
 
 // The positions of the steps whose use of a name would mean a definition put just above `start`.
 fn SymbolTable.reach(self, start: Size, name: Str) -> List<Size> {
+  claim every reader in result { is_reached(@page, start, reader, name) }
+  claim every reader in start..@size() {
+    if is_reached(@page, start, reader, name) { result.has(reader) }
+  }
+
   @readers.between(@page, name, start, @reach_end(start, name))
 }
 
 // The first of those, without listing the rest.
 fn SymbolTable.first_reached(self, start: Size, name: Str) -> Size? {
+  claim if result is some(reader) { is_reached(@page, start, reader, name) }
+  claim every reader in start..(result else @size()) { not is_reached(@page, start, reader, name) }
+
   reader = try @readers.first_from(@page, name, start)
   if reader < @reach_end(start, name) { reader } else { none }
 }
@@ -132,8 +219,25 @@ fn SymbolTable.reach_end(self, start: Size, name: Str) -> Size {
 }
 
 fn SymbolTable.visible_from(self, position: Size) -> List<Definition> {
+  proved require position <= @size()
+  claim is_all_visible(result, @page, position)
+
   var visible = List<Definition>()
-  for name in @writers.names().sorted() {
+  names = @writers.names().sorted()
+  prove every name: Text {
+    if meaning(@page, position, name) is not none { names.has(name) }
+  } by {
+    if meaning(@page, position, name) is some(step) {
+      is_nearest_unerased(@page, position, name, step)
+    }
+  }
+
+  for at, name in names {
+    invariant every found in visible { meaning(@page, position, found.name) == found.step }
+    invariant every done in names[..at] {
+      meaning(@page, position, done) is none or visible.any(found => found.name == done)
+    }
+
     if @lookup(position, name) is some(step) { visible.push(Definition { step, name }) }
   }
 
