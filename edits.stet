@@ -15,20 +15,41 @@ pub data Inserted { id: StepId, changes: List<Change> }
 type Watched = Map<Use, StepId?>
 
 // Adds a step at the bottom, where it can't change any use.
-pub fn SymbolTable.append(edit self, take step: Step) -> StepId { @put(@size(), step) }
+pub fn SymbolTable.append(edit self, take step: Step) -> StepId {
+  claim is_insertion(old @page, @page, old @size(), result, old step)
+  claim is_report([], old @page, @page)
+
+  id = @put(@size(), step)
+  proof covers_edit(old @page, @page, id, Watched())
+  id
+}
 
 // Adds a step at a position from 0 to size(). Its own uses are new, and so aren't changes.
 pub fn SymbolTable.insert(edit self, position: Int, take step: Step) -> Inserted fails Refusal {
+  claim fails == not 0 <= position <= old @size()
+  claim if fails { identical(self, old self) }
+  claim if succeeds {
+    is_insertion(old @page, @page, position, result.id, old step)
+  }
+
+  claim if succeeds { is_report(result.changes, old @page, @page) }
+
   if not 0 <= position <= @size() { fail Refusal.position_out_of_range(position) }
 
   var watched = Watched()
   @watch_reach(edit watched, position, step)
   id = @put(position, step)
-  Inserted { id, changes: @changes(watched) }
+  proof covers_edit(old @page, @page, id, watched)
+  Inserted { id, changes: @changes(watched, proof_only(old @page)) }
 }
 
 // Removes a step. Its own uses are gone, and so aren't changes.
 pub fn SymbolTable.remove(edit self, id: StepId) -> List<Change> fails Refusal {
+  claim fails == not (old @page).has(id)
+  claim if fails { identical(self, old self) }
+  claim if succeeds { differ_only_in(old @page, @page, id) and not @page.has(id) }
+  claim if succeeds { is_report(result, old @page, @page) }
+
   position = @locate(id)
 
   var watched = Watched()
@@ -39,11 +60,17 @@ pub fn SymbolTable.remove(edit self, id: StepId) -> List<Change> fails Refusal {
   @page.remove(position)
   proof @readers.survives_edit(old @page, @page, id)
   proof @writers.survives_edit(old @page, @page, id)
-  @changes(watched)
+  proof covers_edit(old @page, @page, id, watched)
+  @changes(watched, proof_only(old @page))
 }
 
 // Moves a step so that it ends up at position `to`, from 0 to size() - 1.
 pub fn SymbolTable.move(edit self, id: StepId, to: Int) -> List<Change> fails Refusal {
+  claim fails == not ((old @page).has(id) and 0 <= to < old @size())
+  claim if fails { identical(self, old self) }
+  claim if succeeds { is_move(old @page, @page, id, to) }
+  claim if succeeds { is_report(result, old @page, @page) }
+
   from = @locate(id)
   if not 0 <= to < @size() { fail Refusal.position_out_of_range(to) }
 
@@ -51,7 +78,16 @@ pub fn SymbolTable.move(edit self, id: StepId, to: Int) -> List<Change> fails Re
   var watched = Watched()
   @watch_reach(edit watched, from + 1, step.value)
   @watch_reach(edit watched, if to < from { to } else { to + 1 }, step.value)
-  for name in step.reads { watched[Use { step: id, name }] = @lookup(from, name) }
+  spec so_far = watched
+  for name in step.reads {
+    invariant is_watch_of(watched, @page)
+    invariant every use, _ in so_far { watched.has(use) }
+    invariant every done in step.reads {
+      _rest.has(done) or watched.has(Use { step: id, name: done })
+    }
+
+    watched[Use { step: id, name }] = @lookup(from, name)
+  }
 
   @readers.remove(@page, from)
   @writers.remove(@page, from)
@@ -60,12 +96,24 @@ pub fn SymbolTable.move(edit self, id: StepId, to: Int) -> List<Change> fails Re
   proof @writers.survives_edit(old @page, @page, id)
   @readers.add(@page, to)
   @writers.add(@page, to)
-  @changes(watched)
+  proof covers_edit(old @page, @page, id, watched)
+  @changes(watched, proof_only(old @page))
 }
 
 // Gives a step new declarations. It keeps its id, so a use of a name that it still defines doesn't
 // change. Nor do its own uses, since they only depend on the steps above.
 pub fn SymbolTable.replace(edit self, id: StepId, take step: Step) -> List<Change> fails Refusal {
+  claim fails == not (old @page).has(id)
+  claim if fails { identical(self, old self) }
+  claim if succeeds {
+    differ_only_in(old @page, @page, id)
+      and @page.has(id)
+      and @page.position(id) == (old @page).position(id)
+      and identical(@page.rows[@page.position(id)].step.value, old step)
+  }
+
+  claim if succeeds { is_report(result, old @page, @page) }
+
   position = @locate(id)
 
   var watched = Watched()
@@ -79,10 +127,14 @@ pub fn SymbolTable.replace(edit self, id: StepId, take step: Step) -> List<Chang
   proof @writers.survives_edit(old @page, @page, id)
   @readers.add(@page, position)
   @writers.add(@page, position)
-  @changes(watched)
+  proof covers_edit(old @page, @page, id, watched)
+  @changes(watched, proof_only(old @page))
 }
 
 fn SymbolTable.put(edit self, position: Size, take step: Step) -> StepId {
+  proved require position <= @size()
+  claim is_insertion(old @page, @page, position, result, old step)
+
   id = @page.insert(position, step)
   proof @readers.survives_edit(old @page, @page, id)
   proof @writers.survives_edit(old @page, @page, id)
@@ -93,17 +145,61 @@ fn SymbolTable.put(edit self, position: Size, take step: Step) -> StepId {
 
 // Watches the uses that a step's writes would reach from just above `start`.
 fn SymbolTable.watch_reach(self, edit watched: Watched, start: Size, step: Step) {
-  for name in step.names(:writer) {
+  proved require start <= @size() and is_watch_of(watched, @page)
+  claim is_watch_of(watched, @page)
+  claim every use: Use {
+    watched.has(use) == ((old watched).has(use) or is_at_risk(@page, start, step, use))
+  }
+
+  written = step.names(:writer)
+  for name in written {
+    invariant is_watch_of(watched, @page)
+    invariant every use: Use {
+      watched.has(use)
+        == ((old watched).has(use)
+          or (is_at_risk(@page, start, step, use) and not _rest.has(use.name)))
+    }
+
     before = @lookup(start, name)
-    for reader in @reach(start, name) {
+    readers = @reach(start, name)
+    spec so_far = watched
+    for at, reader in readers {
+      invariant is_watch_of(watched, @page)
+      invariant every use: Use {
+        watched.has(use)
+          == (so_far.has(use)
+            or (use.name == name
+              and @page.has(use.step)
+              and readers[..at].has(@page.position(use.step))))
+      }
+
+      proof carries_down(@page, start, reader, name)
       watched[Use { step: @page.rows[reader].id, name }] = before
     }
   }
 }
 
-fn SymbolTable.changes(self, watched: Watched) -> List<Change> {
+fn SymbolTable.changes(self, watched: Watched, earlier: ProofOnly<Page>) -> List<Change> {
+  proved require is_watch_of(watched, earlier)
+  proved require every use, _ in watched { is_use(@page, use.step, use.name) }
+  proved require has_every_change(watched, earlier, @page)
+  claim is_report(result, earlier, @page)
+
   var changes = List<Change>()
   for use, before in watched {
+    invariant every change in changes {
+      is_accurate(change, earlier, @page)
+        and not _rest.has(Use { step: change.step, name: change.name })
+    }
+
+    invariant every done, _ in watched {
+      if not _rest.has(done) and is_changed(earlier, @page, done.step, done.name) {
+        changes.any(change => change.step == done.step and change.name == done.name)
+      }
+    }
+
+    invariant has_no_repeats(changes)
+
     after = @lookup(@page.position(use.step), use.name)
     if after != before {
       changes.push(Change { step: use.step, name: use.name, before, after })

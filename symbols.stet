@@ -5,10 +5,10 @@
 
 pub module
 
-part edits, safe_range, meaning, proofs/lemmas
+part edits, safe_range, meaning, proofs/lemmas, proofs/edits
 
 import ./index { Index }
-import ./page as pages { Page }
+import ./page as pages { Page, differ_only_in }
 import ./step as steps
 
 pub type Step = steps.Step

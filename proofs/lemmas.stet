@@ -34,3 +34,49 @@ proof fn reach_is_uses(page: Page, writer: Int, name: Str) {
     is_nearest_unerased(page, reader, name, page.rows[writer].id)
   }
 }
+
+// `writer` is the last step above `step` that defines or erases the name.
+spec fn follows(page: Page, step: StepId, writer: StepId, name: Str) -> Bool {
+  page.has(step)
+    and page.has(writer)
+    and page.position(writer) == last_writer(page, page.position(step), name)
+}
+
+// The position of the last step above `end` that defines or erases the name, or -1 if none does.
+spec fn last_writer(page: Page, end: Int, name: Str) -> Int {
+  claim result == -1 or (result < end and writes_at(page, result, name))
+  claim is_unwritten(page, result + 1, end, name)
+  decreases end
+
+  if end <= 0 { return -1 }
+  if writes_at(page, end - 1, name) { end - 1 } else { last_writer(page, end - 1, name) }
+}
+
+// Another step's use keeps its meaning unless it follows the edited step, before or after the edit.
+proof fn only_followers_change(
+  earlier: Page,
+  later: Page,
+  edited: StepId,
+  step: StepId,
+  name: Str,
+) {
+  require differ_only_in(earlier, later, edited)
+  require step != edited and earlier.has(step)
+  claim seen_by(earlier, step, name) == seen_by(later, step, name)
+    or follows(earlier, step, edited, name)
+    or follows(later, step, edited, name)
+
+  was = last_writer(earlier, earlier.position(step), name)
+  now = last_writer(later, later.position(step), name)
+  carries_down(earlier, was + 1, earlier.position(step), name)
+  carries_down(later, now + 1, later.position(step), name)
+  if was >= 0 and earlier.rows[was].id != edited {
+    prove writes_at(later, later.position(earlier.rows[was].id), name)
+    prove later.position(earlier.rows[was].id) <= now
+  }
+
+  if now >= 0 and later.rows[now].id != edited {
+    prove writes_at(earlier, earlier.position(later.rows[now].id), name)
+    prove earlier.position(later.rows[now].id) <= was
+  }
+}
