@@ -114,3 +114,21 @@ spec fn is_move(earlier: Page, later: Page, id: StepId, to: Int) -> Bool {
     and identical(later.rows.without(to), earlier.rows.without(earlier.position(id)))
     and differ_only_in(earlier, later, id)
 }
+
+// Moving the step to `to` changes no use.
+spec fn is_safe_move(page: Page, id: StepId, to: Int) -> Bool {
+  every later: Page {
+    not is_move(page, later, id, to) or not changes_a_use(page, later)
+  }
+}
+
+// Moving the step to `to` changes some use, or else there's no such position.
+spec fn is_unsafe_move(page: Page, id: StepId, to: Int) -> Bool {
+  every later: Page {
+    not is_move(page, later, id, to) or changes_a_use(page, later)
+  }
+}
+
+spec fn changes_a_use(earlier: Page, later: Page) -> Bool {
+  any use: Use { is_changed(earlier, later, use.step, use.name) }
+}

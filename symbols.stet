@@ -5,11 +5,11 @@
 
 pub module
 
-part edits, safe_range, meaning, proofs/lemmas, proofs/edits
+part edits, safe_range, meaning, proofs/lemmas, proofs/edits, proofs/moves
 
 import ./index { Index }
 import ./page as pages { Page, differ_only_in }
-import ./step as steps
+import ./step as steps { Role }
 
 pub type Step = steps.Step
 pub type StepId = pages.StepId
