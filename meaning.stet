@@ -132,3 +132,8 @@ spec fn is_unsafe_move(page: Page, id: StepId, to: Int) -> Bool {
 spec fn changes_a_use(earlier: Page, later: Page) -> Bool {
   any use: Use { is_changed(earlier, later, use.step, use.name) }
 }
+
+// The id was a step's once, and that step has been removed.
+internal spec fn SymbolTable.has_retired(self, id: StepId) -> Bool {
+  @page.has_issued(id) and not @page.has(id)
+}

@@ -39,7 +39,12 @@ pub fn Page.find(self, id: StepId) -> Size? {
 }
 
 // For a step that's known to be on the page.
-pub fn Page.position(self, id: StepId) -> Size { @positions[id.number] }
+pub fn Page.position(self, id: StepId) -> Size {
+  proved require @has_issued(id)
+  claim never panics
+
+  @positions[id.number]
+}
 
 pub fn Page.insert(edit self, position: Size, take step: Step) -> StepId {
   require position <= @rows.size

@@ -163,6 +163,8 @@ fn SymbolTable.top_while_it_means(
 // The first reader that would see something else without this writer. Erasing a name that's already
 // undefined makes no difference to any.
 fn SymbolTable.first_dependent(self, writer: Size, name: Str) -> Size? {
+  proved require writer < @size()
+
   if @lookup(writer, name) == @left_by(writer, name) { return none }
   @first_reached(writer + 1, name)
 }

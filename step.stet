@@ -12,6 +12,10 @@ pub Step is Equal
 
 // Names are compared byte for byte, and one that's repeated in a list counts once.
 pub fn Step.new(reads: [Text] = [], defines: [Text] = [], erases: [Text] = []) -> Step {
+  claim every name: Text { result.reads.has(name) == reads.has(name) }
+  claim every name: Text { result.defines.has(name) == defines.has(name) }
+  claim every name: Text { result.erases.has(name) == erases.has(name) }
+
   Step { reads: Set.of(reads), defines: Set.of(defines), erases: Set.of(erases) }
 }
 

@@ -5,6 +5,8 @@
 
 pub module
 
+must only panic explicitly
+
 part edits, safe_range, meaning, proofs/lemmas, proofs/edits, proofs/moves
 
 import ./index { Index }
@@ -78,7 +80,9 @@ pub fn SymbolTable.definitions_of(self, name: Str) -> List<StepId> {
     result.has(id) == (@page.has(id) and defines_at(@page, @page.position(id), name))
   }
 
-  @writers.between(@page, name, 0, @size()).filter_map(writer => @left_by(writer, name))
+  @writers.between(@page, name, 0, @size())
+    .filter(writer => @page.rows[writer].step.defines.has(name))
+    .map(writer => @page.rows[writer].id)
 }
 
 // The steps whose use of `name` means this step's definition, from the top.
@@ -190,12 +194,15 @@ fn SymbolTable.lookup(self, position: Size, name: Str) -> StepId? {
 
 // What a name means just below one of its writers.
 fn SymbolTable.left_by(self, writer: Size, name: Str) -> StepId? {
+  proved require writer < @size()
+
   row = @page.rows[writer]
   if row.step.defines.has(name) { row.id } else { none }
 }
 
 // The positions of the steps whose use of a name would mean a definition put just above `start`.
 fn SymbolTable.reach(self, start: Size, name: Str) -> List<Size> {
+  proved require start <= @size()
   claim every reader in result { is_reached(@page, start, reader, name) }
   claim every reader in start..@size() {
     if is_reached(@page, start, reader, name) { result.has(reader) }
