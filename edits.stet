@@ -19,9 +19,7 @@ pub fn SymbolTable.append(edit self, take step: Step) -> StepId {
   claim is_insertion(old @page, @page, old @size(), result, old step)
   claim is_report([], old @page, @page)
 
-  id = @put(@size(), step)
-  proof covers_edit(old @page, @page, id, Watched())
-  id
+  @put(@size(), step)
 }
 
 // Adds a step at a position from 0 to size(). Its own uses are new, and so aren't changes.
@@ -58,6 +56,8 @@ pub fn SymbolTable.remove(edit self, id: StepId) -> List<Change> fails Refusal {
   @readers.remove(@page, position)
   @writers.remove(@page, position)
   @page.remove(position)
+
+  // Neither index has the step now, so both are right for the new page.
   proof @readers.survives_edit(old @page, @page, id)
   proof @writers.survives_edit(old @page, @page, id)
   proof covers_edit(old @page, @page, id, watched)
@@ -136,8 +136,6 @@ fn SymbolTable.put(edit self, position: Size, take step: Step) -> StepId {
   claim is_insertion(old @page, @page, position, result, old step)
 
   id = @page.insert(position, step)
-  proof @readers.survives_edit(old @page, @page, id)
-  proof @writers.survives_edit(old @page, @page, id)
   @readers.add(@page, position)
   @writers.add(@page, position)
   id

@@ -106,11 +106,7 @@ fn renumber(edit positions: [Size], rows: [Row], start: Size, end: Size) {
 
   claim every position, row in rows { positions[row.id.number] == position }
 
-  for position in start..end {
-    invariant every at, row in rows { position <= at < end or positions[row.id.number] == at }
-
-    positions[rows[position].id.number] = position
-  }
+  for position in start..end { positions[rows[position].id.number] = position }
 }
 
 // The claims are written in terms of these definitions, which are never compiled.

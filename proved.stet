@@ -28,6 +28,7 @@ pub fn removed_id_stays_unknown(take table: SymbolTable, id: StepId, edits: [Edi
 
   _ = table.remove(id) catch _ { return table.position_of(id) is none }
   for action in edits {
+    // A new step only gets an id that has never been issued.
     invariant table.has_retired(id)
 
     match action {

@@ -26,6 +26,7 @@ pub fn SymbolTable.safe_range(self, id: StepId) -> SafeRange fails Refusal {
 
   var first: Size = 0, last: Size = @size() - 1
   for name in step.reads {
+    // The range only narrows as far as a step that stops this one.
     invariant is_within_stops(@page, position, first, last)
     invariant every done in step.reads {
       _rest.has(done) or is_clear(@page, position, :reader, done, first, last)
@@ -37,6 +38,7 @@ pub fn SymbolTable.safe_range(self, id: StepId) -> SafeRange fails Refusal {
 
   written = step.names(:writer)
   for name in written {
+    // The range only narrows as far as a step that stops this one.
     invariant is_within_stops(@page, position, first, last)
     invariant every done in step.reads { is_clear(@page, position, :reader, done, first, last) }
     invariant every done in written {

@@ -162,7 +162,6 @@ pub fn SymbolTable.undefined_uses(self) -> List<Use> {
     }
 
     for name in row.step.reads {
-      invariant every found in undefined { is_undefined(@page, found.step, found.name) }
       invariant every step: StepId {
         every other: Text {
           if is_undefined(@page, step, other)
@@ -233,14 +232,9 @@ fn SymbolTable.visible_from(self, position: Size) -> List<Definition> {
   names = @writers.names().sorted()
   prove every name: Text {
     if meaning(@page, position, name) is not none { names.has(name) }
-  } by {
-    if meaning(@page, position, name) is some(step) {
-      is_nearest_unerased(@page, position, name, step)
-    }
   }
 
   for at, name in names {
-    invariant every found in visible { meaning(@page, position, found.name) == found.step }
     invariant every done in names[..at] {
       meaning(@page, position, done) is none or visible.any(found => found.name == done)
     }

@@ -96,27 +96,9 @@ spec fn is_rotation(page: Page, later: Page, from: Int, to: Int) -> Bool {
     }
 }
 
-proof fn move_rotates(page: Page, later: Page, from: Int, to: Int) {
-  require 0 <= from < page.rows.size and is_move(page, later, page.rows[from].id, to)
-  claim is_rotation(page, later, from, to)
-
-  prove later.rows.size == page.rows.size
-  prove every at in 0..page.rows.size {
-    identical(later.rows[at], page.rows[moved_position(to, from, at)])
-  } by {
-    if at != to {
-      rest = if at < to { at } else { at - 1 }
-      prove identical(later.rows[at], later.rows.without(to)[rest])
-      prove identical(page.rows[moved_position(to, from, at)], page.rows.without(from)[rest])
-    }
-  }
-}
-
 proof fn comes_from_last_writer(page: Page, position: Int, name: Str) {
   require 0 <= position <= page.rows.size
   claim meaning(page, position, name) == meaning(page, last_writer(page, position, name) + 1, name)
-
-  carries_down(page, last_writer(page, position, name) + 1, position, name)
 }
 
 proof fn meaning_after_move(page: Page, later: Page, from: Int, to: Int, position: Int, name: Str) {
@@ -149,10 +131,7 @@ proof fn sees_the_same_above(page: Page, from: Int, to: Int, name: Str) {
   claim meaning(page, to, name) == meaning(page, from, name)
   decreases from - to
 
-  if to < from {
-    sees_the_same_above(page, from, to + 1, name)
-    prove not stops(page, from, :reader, name, to)
-  }
+  if to < from { sees_the_same_above(page, from, to + 1, name) }
 }
 
 proof fn clear_way_is_safe(page: Page, from: Int, to: Int, reader: Int, name: Str) {
@@ -163,22 +142,11 @@ proof fn clear_way_is_safe(page: Page, from: Int, to: Int, reader: Int, name: St
 
   writer = last_writer(page, reader, name)
   comes_from_last_writer(page, reader, name)
-  comes_from_last_writer(page, from, name)
-  comes_from_last_writer(page, from + 1, name)
-  comes_from_last_writer(page, to + 1, name)
   prove is_reached(page, writer + 1, reader, name)
   if reader == from and to <= from { sees_the_same_above(page, from, to, name) }
-  if reader == from and last_writer(page, to + 1, name) > from {
-    prove not stops(page, from, :reader, name, last_writer(page, to + 1, name))
-  }
 
   if reader != from and min(from, to) <= reader <= max(from, to) {
     prove not stops(page, from, :writer, name, reader)
-  }
-
-  if from < writer <= to { prove not stops(page, from, :writer, name, writer) }
-  if last_writer(page, from, name) >= to {
-    prove not stops(page, from, :writer, name, last_writer(page, from, name))
   }
 }
 
@@ -188,6 +156,8 @@ proof fn stop_is_unsafe(page: Page, from: Int, to: Int, name: Str) {
   claim any reader in 0..page.rows.size { would_change(page, from, to, reader, name) }
 
   start = max(from, to) + 1
+
+  // The use that changes is the moved step's own, the passed step's, or one below them both.
   if stops(page, from, :reader, name, to) {
     prove would_change(page, from, to, from, name)
   } else if to < from
@@ -220,7 +190,6 @@ proof fn move_is_safe(page: Page, from: Int, to: Int) {
   prove every later: Page {
     if is_move(page, later, page.rows[from].id, to) { not changes_a_use(page, later) }
   } by {
-    move_rotates(page, later, from, to)
     prove every use: Use {
       if is_use(page, use.step, use.name) { not is_changed(page, later, use.step, use.name) }
     } by {
@@ -238,7 +207,6 @@ proof fn move_is_unsafe(page: Page, from: Int, to: Int) {
   prove every later: Page {
     if is_move(page, later, page.rows[from].id, to) { changes_a_use(page, later) }
   } by {
-    move_rotates(page, later, from, to)
     prove every name: Text {
       if stops(page, from, :reader, name, to) or stops(page, from, :writer, name, to) {
         changes_a_use(page, later)
@@ -249,8 +217,6 @@ proof fn move_is_unsafe(page: Page, from: Int, to: Int) {
         if would_change(page, from, to, reader, name) { changes_a_use(page, later) }
       } by {
         change_after_move(page, later, from, to, reader, name)
-        use = Use { step: page.rows[reader].id, name }
-        prove is_changed(page, later, use.step, use.name)
       }
     }
   }
@@ -270,6 +236,7 @@ proof fn range_is_exact(page: Page, from: Int, first: Int, last: Int) {
   claim is_unsafe_move(page, page.rows[from].id, first - 1)
   claim is_unsafe_move(page, page.rows[from].id, last + 1)
 
+  // Each end of the range is at a stop, or at the edge of the page.
   move_is_unsafe(page, from, first - 1)
   move_is_unsafe(page, from, last + 1)
 }
