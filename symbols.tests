@@ -185,3 +185,16 @@ test "the range stops at the first unsafe position, even if there's a safe one b
   expect table.safe_range(ids[0]).last == 0
   expect table.move(ids[0], 2) == []
 }
+
+test "unused and undefined names keep the order that their step gave them" {
+  (table, _) = table_of([Step(reads: ["z", "y", "z"], defines: ["b", "a", "b"])])
+  expect table.undefined_uses().map(each => each.name) == ["z", "y"]
+  expect table.unused_definitions().map(each => each.name) == ["b", "a"]
+}
+
+test "an edit can be tried on a copy, which knows the same ids" {
+  (table, ids) = table_of([defines("x"), reads("x")])
+  var trial = copy table
+  expect trial.remove(ids[0]).size == 1
+  expect table.resolve(ids[1], "x") == ids[0]
+}
