@@ -31,7 +31,7 @@ demo/main.stet is a longer example. Build and run it with `stet build demo/main.
 
 ## The rules
 - A step first reads, then erases and then defines. Erasing a name leaves it undefined until it's defined again.
-- A name is any text, compared byte for byte. One that's repeated in a step's list counts once.
+- A name is any text, compared byte for byte. One that's repeated in a step's list counts once, where it first appears.
 - A *use* is a step and a name that it reads. A *definition* is a step and a name that it defines.
 - Positions count from 0 at the top. A `StepId` follows its step through every edit, and isn't reused.
 
@@ -53,8 +53,8 @@ A `Change` has the use's `step` and `name`, and the defining step `before` and `
 | `visible_at(id)`, `visible_at_end()` | The definitions that a step sees, or that are left at the bottom, sorted by name. |
 | `definitions_of(name)` | The steps that define a name, from the top. |
 | `uses_of(id, name)` | The steps that use this definition, from the top. |
-| `unused_definitions()` | The definitions that no step uses, from the top. |
-| `undefined_uses()` | The uses that have no definition, from the top. |
+| `unused_definitions()` | The definitions that no step uses, from the top, and within a step in the order that it gave them. |
+| `undefined_uses()` | The uses that have no definition, in that same order. |
 | `safe_range(id)` | The `first` and `last` of the widest run of positions around the step to which it can move without changing any use. |
 | `size()`, `ids()`, `id_at(position)`, `position_of(id)`, `step(id)` | The page itself. The last three return none if there's no such step. |
 

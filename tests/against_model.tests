@@ -3,25 +3,18 @@ import symbols { Step, StepId, SymbolTable }
 import ./model { Line }
 
 // With only three names, steps often share one.
-const names: List<Text> = ["a", "b", "c"]
+type Name = a | b | c
 
-// A step's reads, definitions and erasures, with a bit for each name.
-type NameBits = Int where 0 <= it < 8
-type Shape { reads: NameBits, defines: NameBits, erases: NameBits }
+// A step's names come in any order, and may repeat, as a caller's may.
+type Names = List<Name> where it.size <= 4
+type Shape { reads: Names, defines: Names, erases: Names }
 
-fn picked(bits: NameBits) -> List<Text> {
-  var chosen = List<Text>()
-  for bit, name in names {
-    if ((bits >> bit) & 1) == 1 { chosen.push(name) }
-  }
+fn spelled(names: [Name]) -> List<Text> { names.map(each => "{each.name}") }
 
-  chosen
-}
-
-fn Shape.step(self) -> Step { Step(picked(@reads), picked(@defines), picked(@erases)) }
+fn Shape.step(self) -> Step { Step(spelled(@reads), spelled(@defines), spelled(@erases)) }
 
 fn Shape.line(self, id: StepId) -> Line {
-  Line { id, reads: picked(@reads), defines: picked(@defines), erases: picked(@erases) }
+  model.line_of(id, spelled(@reads), spelled(@defines), spelled(@erases))
 }
 
 // Each number picks a position.
@@ -61,6 +54,7 @@ fn Pair.apply(edit self, action: Edit) {
 }
 
 fn Pair.compare(self) {
+  names = spelled(Name.all)
   expect @table.ids() == @lines.map(line => line.id)
   expect @table.visible_at_end() == model.visible(@lines)
   expect @table.unused_definitions() == model.unused(@lines)
@@ -72,7 +66,12 @@ fn Pair.compare(self) {
 
   for position, line in @lines {
     expect @table.position_of(line.id) == position
-    expect @table.step(line.id) == Step(line.reads, line.defines, line.erases)
+
+    // Two steps are == whatever the order of their names, so this compares lists.
+    step = @table.step(line.id) else panic("{line.id} is missing")
+    expect (step.reads.keys(), step.defines.keys(), step.erases.keys())
+      == (line.reads, line.defines, line.erases)
+
     expect @table.visible_at(line.id) == model.visible(@lines[..position])
     expect @table.safe_range(line.id) == model.safe_range(@lines, position)
     scope = model.run(@lines[..position])
@@ -113,11 +112,20 @@ test "the table agrees with the model over a long run of sparse steps" {
   }
 }
 
-fn few(edit rng: random.Rng) -> NameBits { rng.below(8) & rng.below(8) & rng.below(8) }
+// Usually no name, and now and then several.
+fn few(edit rng: random.Rng) -> Names {
+  var names = List<Name>()
+  while names.size < 4 and rng.below(10) < 3 { names.push(Name.all[rng.below(3)]) }
+  names
+}
 
 // The eight things that a step can declare about one name.
 fn one_name_shapes() -> List<Shape> {
-  List.filled_by(8, n => Shape { reads: n & 1, defines: (n >> 1) & 1, erases: (n >> 2) & 1 })
+  List.filled_by(8, n => Shape { reads: a_if(n & 1), defines: a_if(n & 2), erases: a_if(n & 4) })
+}
+
+fn a_if(bit: Int) -> Names {
+  if bit == 0 { [] } else { [:a] }
 }
 
 // Every page of `size` steps that's about one name.

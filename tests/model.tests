@@ -5,6 +5,17 @@ import symbols { Change, Definition, SafeRange, StepId, Use }
 
 pub data Line { id: StepId, reads: List<Text>, defines: List<Text>, erases: List<Text> }
 
+// A name that's repeated counts once, where it first appears.
+pub fn line_of(id: StepId, reads: [Text], defines: [Text], erases: [Text]) -> Line {
+  Line { id, reads: once_each(reads), defines: once_each(defines), erases: once_each(erases) }
+}
+
+fn once_each(names: [Text]) -> List<Text> {
+  var kept = List<Text>()
+  for name in names { kept.push_unique(name) }
+  kept
+}
+
 // One use, and the definition that it found.
 pub data Binding { step: StepId, name: Text, definition: StepId? }
 
@@ -24,11 +35,11 @@ pub fn visible(lines: [Line]) -> List<Definition> {
   run(lines).map((name, step) => Definition { step, name }).sorted_by(each => each.name[..])
 }
 
-// Every use, in page order and then by name.
+// Every use, from the top, and in the order that each step gave them.
 pub fn bindings(lines: [Line]) -> List<Binding> {
   var found = List<Binding>(), scope = Map<Text, StepId>()
   for line in lines {
-    for name in line.reads.sorted() {
+    for name in line.reads {
       found.push(Binding { step: line.id, name, definition: scope.get(name) })
     }
 
@@ -54,9 +65,11 @@ pub fn undefined(lines: [Line]) -> List<Use> {
     .map(each => Use { step: each.step, name: each.name })
 }
 
+// In the new page order, and then by name.
 pub fn changes(earlier: [Line], later: [Line]) -> List<Change> {
   old_bindings = bindings(earlier)
-  bindings(later).filter_map(now => {
+  by_name = later.map(line => Line { ..line, reads: line.reads.sorted() })
+  bindings(by_name).filter_map(now => {
     was = try old_bindings.first_where(each => each.step == now.step and each.name == now.name)
     if was.definition == now.definition { return none }
     Change { step: now.step, name: now.name, before: was.definition, after: now.definition }
