@@ -74,6 +74,6 @@ These hold for every page and every sequence of edits. meaning.stet defines thei
 - Moving a step within its safe range changes no use, and moving it one place further changes at least one.
 - An edit puts the step where it was asked to, and leaves the others as they were and in their order. It's refused only for an unknown id or a position off the page, and then changes nothing.
 - A removed step's id never finds a step again.
-- No index or sum in the package goes out of range. One check is made at run time instead: that a step's names are in the index when it's taken out.
+- Every call ends, and none panics, unless memory runs out.
 
 The order of each returned list, that the questions' lists have no repeats, which `Refusal` is given, and `ids`, `id_at`, `position_of` and `step` are only tested. The tests compare the table with a plain model that reruns the page from the top, on random edits and on every small page about one name.

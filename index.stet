@@ -62,7 +62,7 @@ pub fn Index.remove(edit self, page: Page, position: Size) {
       )
     }
 
-    edit ids = @lists.get(name) else panic("a step is added before it's removed")
+    edit ids = @lists.get(name) else never
     ids.remove(count_above(ids, page, position))
     if ids.is_empty() { @lists.swap_remove(name) }
   }

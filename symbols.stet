@@ -5,7 +5,8 @@
 
 pub module
 
-must only panic explicitly
+must not panic
+must terminate
 
 part edits, safe_range, meaning, proofs/lemmas, proofs/edits, proofs/moves
 
