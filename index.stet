@@ -19,6 +19,7 @@ pub fn Index.new(role: Role) -> Index {
 
 pub fn Index.names(self) -> List<Text> {
   claim every name: Text { @list(name).is_empty() or result.has(name) }
+  claim result.all_distinct(name => name)
 
   @lists.keys()
 }

@@ -57,6 +57,20 @@ spec fn is_unused(page: Page, step: StepId, name: Str) -> Bool {
     }
 }
 
+// Each step is above the next, so none is listed twice.
+spec fn is_from_the_top(ids: [StepId], page: Page) -> Bool {
+  every j in 0..ids.size {
+    every i in 0..j { page.position(ids[i]) < page.position(ids[j]) }
+  }
+}
+
+// Each name is less than the next, so none is listed twice.
+spec fn is_by_name(visible: [Definition]) -> Bool {
+  every j in 0..visible.size {
+    every i in 0..j { visible[i].name < visible[j].name }
+  }
+}
+
 // The list has every name that means something at `position`, with what it means, and no other.
 spec fn is_all_visible(visible: [Definition], page: Page, position: Int) -> Bool {
   (every found in visible { meaning(page, position, found.name) == found.step })

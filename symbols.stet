@@ -63,14 +63,16 @@ pub fn SymbolTable.resolve(self, id: StepId, name: Str) -> StepId? fails Refusal
 // The definitions that a step sees, sorted by name. They don't include its own.
 pub fn SymbolTable.visible_at(self, id: StepId) -> List<Definition> fails Refusal {
   claim fails == not @page.has(id)
-  claim if succeeds { is_all_visible(result, @page, @page.position(id)) }
+  claim if succeeds {
+    is_all_visible(result, @page, @page.position(id)) and is_by_name(result)
+  }
 
   @visible_from(@locate(id))
 }
 
 // The definitions that a step would see if it were appended, sorted by name.
 pub fn SymbolTable.visible_at_end(self) -> List<Definition> {
-  claim is_all_visible(result, @page, @size())
+  claim is_all_visible(result, @page, @size()) and is_by_name(result)
 
   @visible_from(@size())
 }
@@ -80,6 +82,8 @@ pub fn SymbolTable.definitions_of(self, name: Str) -> List<StepId> {
   claim every id: StepId {
     result.has(id) == (@page.has(id) and defines_at(@page, @page.position(id), name))
   }
+
+  claim is_from_the_top(result, @page)
 
   @writers.between(@page, name, 0, @size())
     .filter(writer => @page.rows[writer].step.defines.has(name))
@@ -94,6 +98,8 @@ pub fn SymbolTable.uses_of(self, id: StepId, name: Str) -> List<StepId> fails Re
       result.has(user) == (is_use(@page, user, name) and seen_by(@page, user, name) == id)
     }
   }
+
+  claim if succeeds { is_from_the_top(result, @page) }
 
   position = @locate(id)
   proof reach_is_uses(@page, position, name)
@@ -227,7 +233,7 @@ fn SymbolTable.reach_end(self, start: Size, name: Str) -> Size {
 
 fn SymbolTable.visible_from(self, position: Size) -> List<Definition> {
   proved require position <= @size()
-  claim is_all_visible(result, @page, position)
+  claim is_all_visible(result, @page, position) and is_by_name(result)
 
   var visible = List<Definition>()
   names = @writers.names().sorted()
@@ -235,10 +241,17 @@ fn SymbolTable.visible_from(self, position: Size) -> List<Definition> {
     if meaning(@page, position, name) is not none { names.has(name) }
   }
 
+  prove every j in 0..names.size {
+    every i in 0..j { names[i] < names[j] }
+  }
+
   for at, name in names {
     invariant every done in names[..at] {
       meaning(@page, position, done) is none or visible.any(found => found.name == done)
     }
+
+    invariant is_by_name(visible)
+    invariant every found in visible { names[..at].has(found.name) }
 
     if @lookup(position, name) is some(step) { visible.push(Definition { step, name }) }
   }
