@@ -71,6 +71,33 @@ spec fn is_by_name(visible: [Definition]) -> Bool {
   }
 }
 
+// From the top, and then in the order that each step gave them, so none is listed twice.
+spec fn are_definitions_in_order(definitions: [Definition], page: Page) -> Bool {
+  every j in 0..definitions.size {
+    every i in 0..j {
+      place_of_definition(page, definitions[i]) < place_of_definition(page, definitions[j])
+    }
+  }
+}
+
+spec fn are_uses_in_order(uses: [Use], page: Page) -> Bool {
+  every j in 0..uses.size {
+    every i in 0..j { place_of_use(page, uses[i]) < place_of_use(page, uses[j]) }
+  }
+}
+
+// The step's position on the page, and the name's position among those that the step defines.
+spec fn place_of_definition(page: Page, definition: Definition) -> (Int, Int) {
+  position = page.position(definition.step)
+  (position, page.rows[position].step.defines.position(definition.name) else -1)
+}
+
+// The step's position on the page, and the name's position among those that the step reads.
+spec fn place_of_use(page: Page, use: Use) -> (Int, Int) {
+  position = page.position(use.step)
+  (position, page.rows[position].step.reads.position(use.name) else -1)
+}
+
 // The list has every name that means something at `position`, with what it means, and no other.
 spec fn is_all_visible(visible: [Definition], page: Page, position: Int) -> Bool {
   (every found in visible { meaning(page, position, found.name) == found.step })

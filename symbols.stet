@@ -116,6 +116,8 @@ pub fn SymbolTable.unused_definitions(self) -> List<Definition> {
     }
   }
 
+  claim are_definitions_in_order(result, @page)
+
   var unused = List<Definition>()
   for position, row in @page.rows {
     invariant every found in unused { is_unused(@page, found.step, found.name) }
@@ -127,6 +129,9 @@ pub fn SymbolTable.unused_definitions(self) -> List<Definition> {
       }
     }
 
+    invariant are_definitions_in_order(unused, @page)
+    invariant every found in unused { @page.position(found.step) < position }
+
     for name in row.step.defines {
       invariant every found in unused { is_unused(@page, found.step, found.name) }
       invariant every step: StepId {
@@ -136,6 +141,11 @@ pub fn SymbolTable.unused_definitions(self) -> List<Definition> {
             unused.has(Definition { step, name: other })
           }
         }
+      }
+
+      invariant are_definitions_in_order(unused, @page)
+      invariant every found in unused {
+        place_of_definition(@page, found) < (position, row.step.defines.size - _rest.size())
       }
 
       proof reach_is_uses(@page, position, name)
@@ -157,6 +167,8 @@ pub fn SymbolTable.undefined_uses(self) -> List<Use> {
     }
   }
 
+  claim are_uses_in_order(result, @page)
+
   var undefined = List<Use>()
   for position, row in @page.rows {
     invariant every found in undefined { is_undefined(@page, found.step, found.name) }
@@ -168,6 +180,11 @@ pub fn SymbolTable.undefined_uses(self) -> List<Use> {
       }
     }
 
+    invariant are_uses_in_order(undefined, @page)
+    invariant every found in undefined {
+      is_undefined(@page, found.step, found.name) and @page.position(found.step) < position
+    }
+
     for name in row.step.reads {
       invariant every step: StepId {
         every other: Text {
@@ -176,6 +193,12 @@ pub fn SymbolTable.undefined_uses(self) -> List<Use> {
             undefined.has(Use { step, name: other })
           }
         }
+      }
+
+      invariant are_uses_in_order(undefined, @page)
+      invariant every found in undefined {
+        is_undefined(@page, found.step, found.name)
+          and place_of_use(@page, found) < (position, row.step.reads.size - _rest.size())
       }
 
       if @lookup(position, name) is none { undefined.push(Use { step: row.id, name }) }
