@@ -113,10 +113,11 @@ spec fn is_changed(earlier: Page, later: Page, step: StepId, name: Str) -> Bool 
     and seen_by(earlier, step, name) != seen_by(later, step, name)
 }
 
-// The list has each use whose definition changed, once, and nothing else.
+// The list has each use whose definition changed, once and in order, and nothing else.
 spec fn is_report(changes: [Change], earlier: Page, later: Page) -> Bool {
   (every change in changes { is_accurate(change, earlier, later) })
     and has_no_repeats(changes)
+    and are_changes_in_order(changes, later)
     and every use: Use {
       if is_changed(earlier, later, use.step, use.name) {
         changes.any(change => change.step == use.step and change.name == use.name)
@@ -134,6 +135,16 @@ spec fn has_no_repeats(changes: [Change]) -> Bool {
   every j in 0..changes.size {
     every i in 0..j {
       changes[i].step != changes[j].step or changes[i].name != changes[j].name
+    }
+  }
+}
+
+// From the top, and then by name.
+spec fn are_changes_in_order(changes: [Change], page: Page) -> Bool {
+  every j in 0..changes.size {
+    every i in 0..j {
+      page.position(changes[i].step) < page.position(changes[j].step)
+        or (changes[i].step == changes[j].step and changes[i].name < changes[j].name)
     }
   }
 }
