@@ -58,7 +58,7 @@ A `Change` has the use's `step` and `name`, and the defining step `before` and `
 | `safe_range(id)` | The `first` and `last` of the widest run of positions around the step to which it can move without changing any use. |
 | `size()`, `ids()`, `id_at(position)`, `position_of(id)`, `step(id)` | The page itself. The last three return none if there's no such step. |
 
-The other calls fail with a `Refusal` if they're given an id that isn't in the table (`:unknown_step`) or a position that's off the page (`:position_out_of_range`).
+The other calls fail with a `Refusal` if they're given an id that isn't in the table (`:unknown_step`) or a position that's off the page (`:position_out_of_range`). If both are wrong, it names the id.
 
 Only reads count as uses. If the names that are left at the bottom are your program's output, append a step that reads them. They then aren't listed as unused, and safe ranges protect them.
 
@@ -72,8 +72,9 @@ These hold for every page and every sequence of edits. meaning.stet defines thei
 - A use resolves to the nearest earlier definition whose name hasn't been erased since, and never to its own step's. `visible_at`, `visible_at_end`, `definitions_of`, `uses_of`, `unused_definitions` and `undefined_uses` list all that they should, and nothing else. They list each item once, in the order given above.
 - Each edit reports exactly the uses whose definition changed, once each, in page order and then by name, with the right `before` and `after`.
 - Moving a step within its safe range changes no use, and moving it one place further changes at least one.
-- An edit puts the step where it was asked to, and leaves the others as they were and in their order. It's refused only for an unknown id or a position off the page, and then changes nothing.
+- An edit puts the step where it was asked to, and leaves the others as they were and in their order.
+- A call is refused just when its id is unknown or its position is off the page. The `Refusal` names that id or position, and the table is left as it was.
 - A removed step's id never finds a step again.
 - Every call ends, and none panics, unless memory runs out.
 
-Which `Refusal` is given, and `ids`, `id_at`, `position_of` and `step` are only tested. The tests compare the table with a plain model that reruns the page from the top, on random edits and on every small page about one name.
+`ids`, `id_at`, `position_of` and `step` are only tested. The tests compare the table with a plain model that reruns the page from the top, on random edits and on every small page about one name.

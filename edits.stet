@@ -24,7 +24,7 @@ pub fn SymbolTable.append(edit self, take step: Step) -> StepId {
 
 // Adds a step at a position from 0 to size(). Its own uses are new, and so aren't changes.
 pub fn SymbolTable.insert(edit self, position: Int, take step: Step) -> Inserted fails Refusal {
-  claim fails == not 0 <= position <= old @size()
+  claim if 0 <= position <= old @size() { succeeds } else { fails :position_out_of_range(position) }
   claim if fails { identical(self, old self) }
   claim if succeeds {
     is_insertion(old @page, @page, position, result.id, old step)
@@ -43,7 +43,7 @@ pub fn SymbolTable.insert(edit self, position: Int, take step: Step) -> Inserted
 
 // Removes a step. Its own uses are gone, and so aren't changes.
 pub fn SymbolTable.remove(edit self, id: StepId) -> List<Change> fails Refusal {
-  claim fails == not (old @page).has(id)
+  claim if (old @page).has(id) { succeeds } else { fails :unknown_step(id) }
   claim if fails { identical(self, old self) }
   claim if succeeds { differ_only_in(old @page, @page, id) and not @page.has(id) }
   claim if succeeds { is_report(result, old @page, @page) }
@@ -66,7 +66,11 @@ pub fn SymbolTable.remove(edit self, id: StepId) -> List<Change> fails Refusal {
 
 // Moves a step so that it ends up at position `to`, from 0 to size() - 1.
 pub fn SymbolTable.move(edit self, id: StepId, to: Int) -> List<Change> fails Refusal {
-  claim fails == not ((old @page).has(id) and 0 <= to < old @size())
+  claim if not (old @page).has(id) { fails :unknown_step(id) }
+  claim if (old @page).has(id) {
+    if 0 <= to < old @size() { succeeds } else { fails :position_out_of_range(to) }
+  }
+
   claim if fails { identical(self, old self) }
   claim if succeeds { is_move(old @page, @page, id, to) }
   claim if succeeds { is_report(result, old @page, @page) }
@@ -103,7 +107,7 @@ pub fn SymbolTable.move(edit self, id: StepId, to: Int) -> List<Change> fails Re
 // Gives a step new declarations. It keeps its id, so a use of a name that it still defines doesn't
 // change. Nor do its own uses, since they only depend on the steps above.
 pub fn SymbolTable.replace(edit self, id: StepId, take step: Step) -> List<Change> fails Refusal {
-  claim fails == not (old @page).has(id)
+  claim if (old @page).has(id) { succeeds } else { fails :unknown_step(id) }
   claim if fails { identical(self, old self) }
   claim if succeeds {
     differ_only_in(old @page, @page, id)

@@ -11,7 +11,7 @@ pub data SafeRange { first: Size, last: Size }
 // The widest run of positions that a step can be moved to without changing any use. A position
 // beyond it may happen to be safe too, but the step can't get there without passing one that isn't.
 pub fn SymbolTable.safe_range(self, id: StepId) -> SafeRange fails Refusal {
-  claim fails == not @page.has(id)
+  claim if @page.has(id) { succeeds } else { fails :unknown_step(id) }
   claim if succeeds { result.first <= @page.position(id) <= result.last < @size() }
   claim if succeeds {
     every to in result.first..=result.last { is_safe_move(@page, id, to) }

@@ -54,7 +54,7 @@ pub fn SymbolTable.step(self, id: StepId) -> read Step? {
 
 // The step whose definition of `name` this step sees, whether or not it reads that name.
 pub fn SymbolTable.resolve(self, id: StepId, name: Str) -> StepId? fails Refusal {
-  claim fails == not @page.has(id)
+  claim if @page.has(id) { succeeds } else { fails :unknown_step(id) }
   claim if succeeds { result == seen_by(@page, id, name) }
 
   @lookup(@locate(id), name)
@@ -62,7 +62,7 @@ pub fn SymbolTable.resolve(self, id: StepId, name: Str) -> StepId? fails Refusal
 
 // The definitions that a step sees, sorted by name. They don't include its own.
 pub fn SymbolTable.visible_at(self, id: StepId) -> List<Definition> fails Refusal {
-  claim fails == not @page.has(id)
+  claim if @page.has(id) { succeeds } else { fails :unknown_step(id) }
   claim if succeeds {
     is_all_visible(result, @page, @page.position(id)) and is_by_name(result)
   }
@@ -92,7 +92,7 @@ pub fn SymbolTable.definitions_of(self, name: Str) -> List<StepId> {
 
 // The steps whose use of `name` means this step's definition, from the top.
 pub fn SymbolTable.uses_of(self, id: StepId, name: Str) -> List<StepId> fails Refusal {
-  claim fails == not @page.has(id)
+  claim if @page.has(id) { succeeds } else { fails :unknown_step(id) }
   claim if succeeds {
     every user: StepId {
       result.has(user) == (is_use(@page, user, name) and seen_by(@page, user, name) == id)

@@ -101,6 +101,14 @@ test "a removed step is unknown to every call" {
   expect table.replace(gone, Step()) fails :unknown_step(gone)
 }
 
+test "an id that the table never gave out is unknown" {
+  (_, others) = table_of([Step(), Step()])
+  stranger = others[1]
+  var (table, _) = table_of([Step()])
+  expect table.position_of(stranger) is none and table.step(stranger) is none
+  expect table.remove(stranger) fails :unknown_step(stranger)
+}
+
 test "a refusal says what was wrong" {
   (_, ids) = table_of([Step()])
   expect "{Refusal.unknown_step(ids[0])}" == "step #0 isn't in the table"

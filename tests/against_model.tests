@@ -21,7 +21,7 @@ fn Shape.line(self, id: StepId) -> Line {
 type Edit = append(Shape) | insert(u8, Shape) | remove(u8) | move(u8, u8) | replace(u8, Shape)
 
 // The table and the model, edited together.
-type Pair { table: SymbolTable = SymbolTable(), lines: List<Line> = [] }
+type Pair { table: SymbolTable = SymbolTable(), lines: List<Line> = [], removed: List<StepId> = [] }
 
 fn Pair.apply(edit self, action: Edit) {
   earlier = @lines
@@ -37,7 +37,11 @@ fn Pair.apply(edit self, action: Edit) {
       @lines.insert(position, shape.line(inserted.id))
       reported = inserted.changes
     }
-    :remove(pick) => reported = @table.remove(@lines.remove(Int(pick) % size).id)
+    :remove(pick) => {
+      id = @lines.remove(Int(pick) % size).id
+      reported = @table.remove(id)
+      @removed.push(id)
+    }
     :move(pick, target) => {
       (from, to) = (Int(pick) % size, Int(target) % size)
       reported = @table.move(earlier[from].id, to)
@@ -51,6 +55,31 @@ fn Pair.apply(edit self, action: Edit) {
   }
 
   expect reported == model.changes(earlier, @lines)
+}
+
+// Makes each call that has to be refused. The model is left alone, so compare() sees any damage.
+fn Pair.try_mistakes(edit self) {
+  step = Step(defines: spelled(Name.all))
+  for position in [-1, @lines.size + 1] {
+    expect @table.insert(position, step) fails :position_out_of_range(position)
+  }
+
+  for line in @lines {
+    for to in [-1, @lines.size] {
+      expect @table.move(line.id, to) fails :position_out_of_range(to)
+    }
+  }
+
+  for gone in @removed {
+    expect @table.position_of(gone) is none and @table.step(gone) is none
+    expect @table.resolve(gone, "a") fails :unknown_step(gone)
+    expect @table.visible_at(gone) fails :unknown_step(gone)
+    expect @table.uses_of(gone, "a") fails :unknown_step(gone)
+    expect @table.safe_range(gone) fails :unknown_step(gone)
+    expect @table.remove(gone) fails :unknown_step(gone)
+    expect @table.replace(gone, step) fails :unknown_step(gone)
+    for to in [-1, 0] { expect @table.move(gone, to) fails :unknown_step(gone) }
+  }
 }
 
 fn Pair.compare(self) {
@@ -90,6 +119,7 @@ test "the table agrees with the model after each edit" (edits: Edits) {
   var pair = Pair {}
   for action in edits {
     pair.apply(action)
+    pair.try_mistakes()
     pair.compare()
   }
 }
@@ -108,7 +138,10 @@ test "the table agrees with the model over a long run of sparse steps" {
       else => :move(pick, target)
     })
 
-    if count % 20 == 0 { pair.compare() }
+    if count % 20 == 0 {
+      pair.try_mistakes()
+      pair.compare()
+    }
   }
 }
 
