@@ -15,6 +15,97 @@ pub fn safe_range_predicts_the_report(take table: SymbolTable, id: StepId, to: I
   changes.is_empty() == is_inside
 }
 
+// The next five say what `ids` and `step` read back after each edit, and when it's refused. The
+// claims on `size`, `id_at` and `position_of` tie those to `ids`.
+
+pub fn append_reads_back(earlier: SymbolTable, step: Step) -> ProofOnly<Bool> {
+  claim result
+
+  var table = copy earlier
+  id = table.append(step)
+  proof_only(
+    table.ids() == earlier.ids() + [id]
+      and not earlier.ids().has(id)
+      and holds(table, id, step)
+      and keeps_other_steps(earlier, table, id)
+  )
+}
+
+pub fn insert_reads_back(earlier: SymbolTable, position: Int, step: Step) -> ProofOnly<Bool> {
+  claim result
+
+  var table = copy earlier
+  inserted = table.insert(position, step) catch _ {
+    return proof_only(not 0 <= position <= earlier.size() and identical(table, earlier))
+  }
+
+  proof_only(
+    table.id_at(position) == inserted.id
+      and table.ids().without(position) == earlier.ids()
+      and not earlier.ids().has(inserted.id)
+      and holds(table, inserted.id, step)
+      and keeps_other_steps(earlier, table, inserted.id)
+  )
+}
+
+pub fn remove_reads_back(earlier: SymbolTable, id: StepId) -> ProofOnly<Bool> {
+  claim result
+
+  var table = copy earlier
+  _ = table.remove(id) catch _ {
+    return proof_only(not earlier.ids().has(id) and identical(table, earlier))
+  }
+
+  proof_only(
+    earlier.position_of(id) is some(from)
+      and table.ids() == earlier.ids().without(from)
+      and table.step(id) is none
+      and keeps_other_steps(earlier, table, id)
+  )
+}
+
+pub fn move_reads_back(earlier: SymbolTable, id: StepId, to: Int) -> ProofOnly<Bool> {
+  claim result
+
+  var table = copy earlier
+  _ = table.move(id, to) catch _ {
+    return proof_only(
+      not (earlier.ids().has(id) and 0 <= to < earlier.size()) and identical(table, earlier)
+    )
+  }
+
+  proof_only(
+    earlier.position_of(id) is some(from)
+      and table.id_at(to) == id
+      and table.ids().without(to) == earlier.ids().without(from)
+      and identical(table.step(id), earlier.step(id))
+      and keeps_other_steps(earlier, table, id)
+  )
+}
+
+pub fn replace_reads_back(earlier: SymbolTable, id: StepId, step: Step) -> ProofOnly<Bool> {
+  claim result
+
+  var table = copy earlier
+  _ = table.replace(id, step) catch _ {
+    return proof_only(not earlier.ids().has(id) and identical(table, earlier))
+  }
+
+  proof_only(
+    table.ids() == earlier.ids()
+      and holds(table, id, step)
+      and keeps_other_steps(earlier, table, id)
+  )
+}
+
+spec fn holds(table: SymbolTable, id: StepId, step: Step) -> Bool {
+  table.step(id) is some(found) and identical(found, step)
+}
+
+spec fn keeps_other_steps(earlier: SymbolTable, later: SymbolTable, edited: StepId) -> Bool {
+  every id: StepId { id == edited or identical(later.step(id), earlier.step(id)) }
+}
+
 pub type Edit =
   | append(Step)
   | insert(Int, Step)

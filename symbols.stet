@@ -36,19 +36,37 @@ pub type SymbolTable { page: Page, readers: Index, writers: Index }
   claim @writers.role == :writer and @writers.covers(@page)
 
 pub fn SymbolTable.new() -> SymbolTable {
+  claim result.ids().is_empty()
+
   SymbolTable { page: Page.new(), readers: Index.new(:reader), writers: Index.new(:writer) }
 }
 
 pub fn SymbolTable.size(self) -> Size { @page.rows.size }
 
 // Every step's id, from the top.
-pub fn SymbolTable.ids(self) -> List<StepId> { @page.rows.map(row => row.id) }
+pub fn SymbolTable.ids(self) -> List<StepId> {
+  claim result.size == @size() and every position, id in result { id == @page.rows[position].id }
 
-pub fn SymbolTable.id_at(self, position: Int) -> StepId? { @page.rows.get(position)?.id }
+  @page.rows.map(row => row.id)
+}
 
-pub fn SymbolTable.position_of(self, id: StepId) -> Size? { @page.find(id) }
+pub fn SymbolTable.id_at(self, position: Int) -> StepId? {
+  claim result == @ids().get(position)
+
+  @page.rows.get(position)?.id
+}
+
+pub fn SymbolTable.position_of(self, id: StepId) -> Size? {
+  claim result == @ids().find(id)
+  claim every position, other in @ids() { (result == position) == (other == id) }
+
+  @page.find(id)
+}
 
 pub fn SymbolTable.step(self, id: StepId) -> read Step? {
+  claim (result is not none) == @ids().has(id)
+  claim if result is some(step) { identical(step, @page.rows[@page.position(id)].step.value) }
+
   @page.rows[try @page.find(id)].step.value
 }
 
