@@ -70,7 +70,7 @@ Nothing ties an id to one table. A copy of a table knows the ids that it had whe
 ## What's proved
 These hold for every page and every sequence of edits. meaning.stet defines their terms.
 - A use resolves to the nearest earlier definition whose name hasn't been erased since, and never to its own step's. `visible_at`, `visible_at_end`, `definitions_of`, `uses_of`, `unused_definitions` and `undefined_uses` list all that they should, and nothing else. They list each item once, in the order given above.
-- Each edit reports exactly the uses whose definition changed, once each, in page order and then by name, with the right `before` and `after`.
+- Each edit reports exactly the uses whose definition changed, once each, in page order and then by name, with the `before` and `after` that `resolve` gives on each side of the edit.
 - Moving a step within its safe range changes no use, and moving it one place further changes at least one.
 - A new table is empty. An edit puts the step where it was asked to, and leaves the others as they were and in their order. That's what `ids`, `id_at`, `position_of`, `size` and `step` then read back.
 - A call is refused just when its id is unknown or its position is off the page. The `Refusal` names that id or position, and the table is left as it was.

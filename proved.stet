@@ -1,7 +1,32 @@
 // Laws about several calls, stated as a user of the package would see them. Each is a function that
 // makes those calls. This file has no "pub module" line, so users can't import it.
 
-import ./symbols { Step, StepId, SymbolTable }
+import ./symbols { Change, Step, StepId, SymbolTable }
+
+// SPEC.md's first rule: a step sees a definition just when that's above it, and no step in between
+// has redefined or erased the name.
+pub fn resolves_to_the_nearest(
+  table: SymbolTable,
+  id: StepId,
+  name: Str,
+  definer: StepId,
+) -> ProofOnly<Bool> {
+  claim succeeds and result
+
+  position = table.position_of(id) else return proof_only(not table.ids().has(id))
+  seen = table.resolve(id, name)
+  above = table.position_of(definer) else return proof_only(seen != definer)
+  proof_only(
+    (seen == definer)
+      == (above < position
+        and (table.step(definer) is some(step) and step.defines.has(name))
+        and every between in table.ids()[above + 1..position] { not writes(table, between, name) })
+  )
+}
+
+spec fn writes(table: SymbolTable, id: StepId, name: Str) -> Bool {
+  table.step(id) is some(step) and (step.defines.has(name) or step.erases.has(name))
+}
 
 // A move within the safe range reports nothing, and a move one place further reports something.
 pub fn safe_range_predicts_the_report(take table: SymbolTable, id: StepId, to: Int) -> Bool {
@@ -113,6 +138,39 @@ pub type Edit =
   | move(StepId, Int)
   | replace(StepId, Step)
 
+fn apply(edit table: SymbolTable, action: Edit) -> List<Change> {
+  match action {
+    :append(step) => {
+      _ = table.append(step)
+      []
+    }
+    :insert(position, step) => table.insert(position, step).changes
+    :remove(id) => table.remove(id)
+    :move(id, to) => table.move(id, to)
+    :replace(id, step) => table.replace(id, step)
+  }
+}
+
+// A caller who remembers what `resolve` said of a use, and applies each edit's changes, is never
+// out of date. Nor is it told of a change that didn't happen.
+pub fn report_matches_resolve(earlier: SymbolTable, action: Edit, id: StepId, name: Str) -> Bool {
+  claim succeeds and result
+
+  var table = copy earlier
+  changes = apply(edit table, action) catch _ { [] }
+  reported = changes.first_where(change => change.step == id and change.name == name)
+  if not (reads(earlier, id, name) and reads(table, id, name)) { return reported is none }
+
+  before = earlier.resolve(id, name)
+  after = table.resolve(id, name)
+  change = reported else return before == after
+  before != after and change.before == before and change.after == after
+}
+
+fn reads(table: SymbolTable, id: StepId, name: Str) -> Bool {
+  table.step(id) is some(step) and step.reads.has(name)
+}
+
 // A removed step's id finds nothing, whatever is done later.
 pub fn removed_id_stays_unknown(take table: SymbolTable, id: StepId, edits: [Edit]) -> Bool {
   claim succeeds and result
@@ -122,13 +180,7 @@ pub fn removed_id_stays_unknown(take table: SymbolTable, id: StepId, edits: [Edi
     // A new step only gets an id that has never been issued.
     invariant table.has_retired(id)
 
-    match action {
-      :append(step) => _ = table.append(step)
-      :insert(position, step) => _ = table.insert(position, step) catch _ { continue }
-      :remove(other) => _ = table.remove(other) catch _ { continue }
-      :move(other, to) => _ = table.move(other, to) catch _ { continue }
-      :replace(other, step) => _ = table.replace(other, step) catch _ { continue }
-    }
+    _ = apply(edit table, action) catch _ { continue }
   }
 
   table.position_of(id) is none
