@@ -85,6 +85,8 @@ fn Pair.try_mistakes(edit self) {
 fn Pair.compare(self) {
   names = spelled(Name.all)
   expect @table.ids() == @lines.map(line => line.id)
+  expect @table.size() == @lines.size
+  for position in -1..=@lines.size { expect @table.id_at(position) == @lines.get(position)?.id }
   expect @table.visible_at_end() == model.visible(@lines)
   expect @table.unused_definitions() == model.unused(@lines)
   expect @table.undefined_uses() == model.undefined(@lines)
