@@ -57,8 +57,10 @@ pub fn SymbolTable.remove(edit self, id: StepId) -> List<Change> fails Refusal {
   @writers.remove(@page, position)
   @page.remove(position)
 
-  // Neither index has the step now, so both are right for the new page.
+  // The readers' index doesn't have the step now, so it's right for the new page.
   proof @readers.survives_edit(old @page, @page, id)
+
+  // And so is the writers'.
   proof @writers.survives_edit(old @page, @page, id)
   proof covers_edit(old @page, @page, id, watched)
   @changes(watched, proof_only(old @page))

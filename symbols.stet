@@ -189,19 +189,7 @@ pub fn SymbolTable.undefined_uses(self) -> List<Use> {
 
   var undefined = List<Use>()
   for position, row in @page.rows {
-    invariant every found in undefined { is_undefined(@page, found.step, found.name) }
-    invariant every step: StepId {
-      every name: Text {
-        if is_undefined(@page, step, name) and @page.position(step) < position {
-          undefined.has(Use { step, name })
-        }
-      }
-    }
-
     invariant are_uses_in_order(undefined, @page)
-    invariant every found in undefined {
-      is_undefined(@page, found.step, found.name) and @page.position(found.step) < position
-    }
 
     for name in row.step.reads {
       invariant every step: StepId {
@@ -213,7 +201,6 @@ pub fn SymbolTable.undefined_uses(self) -> List<Use> {
         }
       }
 
-      invariant are_uses_in_order(undefined, @page)
       invariant every found in undefined {
         is_undefined(@page, found.step, found.name)
           and place_of_use(@page, found) < (position, row.step.reads.size - _rest.size())
@@ -291,7 +278,6 @@ fn SymbolTable.visible_from(self, position: Size) -> List<Definition> {
       meaning(@page, position, done) is none or visible.any(found => found.name == done)
     }
 
-    invariant is_by_name(visible)
     invariant every found in visible { names[..at].has(found.name) }
 
     if @lookup(position, name) is some(step) { visible.push(Definition { step, name }) }

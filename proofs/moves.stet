@@ -142,10 +142,13 @@ proof fn clear_way_is_safe(page: Page, from: Int, to: Int, reader: Int, name: St
 
   writer = last_writer(page, reader, name)
   comes_from_last_writer(page, reader, name)
+
+  // The use gets its meaning from that writer.
   prove is_reached(page, writer + 1, reader, name)
   if reader == from and to <= from { sees_the_same_above(page, from, to, name) }
 
   if reader != from and min(from, to) <= reader <= max(from, to) {
+    // The moved step passes this use, so it can't be one that stops it.
     prove not stops(page, from, :writer, name, reader)
   }
 }
