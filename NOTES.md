@@ -12,3 +12,5 @@
 4. A definition is listed as unused just when no use means it, and a use is listed as undefined just when it means nothing.
 5. An edit does what I asked and leaves the other steps alone. One that's refused changes nothing.
 6. A step keeps its id wherever it goes, and a removed step's id never names another step.
+7. Every list comes in the order that README.md gives, and has nothing twice.
+8. No call hangs or panics, whatever it's given.

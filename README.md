@@ -68,13 +68,17 @@ Nothing ties an id to one table. A copy of a table knows the ids that it had whe
 `resolve` is a hash lookup and a binary search. An edit renumbers the steps that it shifts, and looks again at the uses that the edited step reaches. On a page of 100,000 steps, an edit took about 30 to 40 microseconds, and one that changed 100,000 uses took 12 ms (test/large_page.stet). A removed step's id keeps 8 bytes for the life of the table.
 
 ## What's proved
-These hold for every page and every sequence of edits. meaning.stet defines their terms.
-- A use resolves to the nearest earlier definition whose name hasn't been erased since, and never to its own step's. `visible_at`, `visible_at_end`, `definitions_of`, `uses_of`, `unused_definitions` and `undefined_uses` list all that they should, and nothing else. They list each item once, in the order given above.
+These hold for every page and every sequence of edits. meaning.stet defines their terms, and proved.stet states the main ones again using only the public calls.
+- A use resolves to the nearest earlier definition whose name hasn't been erased since, and never to its own step's.
+- `visible_at`, `visible_at_end`, `definitions_of`, `uses_of`, `unused_definitions` and `undefined_uses` list all that they should and nothing else, once each, in the order given above.
 - Each edit reports exactly the uses whose definition changed, once each, in page order and then by name, with the `before` and `after` that `resolve` gives on each side of the edit.
-- Moving a step within its safe range changes no use, and moving it one place further changes at least one.
+- Moving a step within its safe range changes no use. Moving it one place further changes at least one, or is off the page.
 - A new table is empty. An edit puts the step where it was asked to, and leaves the others as they were and in their order. That's what `ids`, `id_at`, `position_of`, `size` and `step` then read back.
-- A call is refused just when its id is unknown or its position is off the page. The `Refusal` names that id or position, and the table is left as it was.
+- A step has just the names that it was given, in the order in which they first appear.
+- A call that can be refused is refused just when its id is unknown or its position is off the page. The `Refusal` names that id or position, and the table is left as it was.
 - A removed step's id never finds a step again.
-- Every call ends, and none panics, unless memory runs out.
+- Every call ends, and none panics.
 
-The tests compare the table with a plain model that reruns the page from the top, on random edits and on every small page about one name.
+The proofs assume that memory doesn't run out, and that Stet's own library does what it claims. They say nothing of which step an id from another table names, or of the costs above, which were only measured.
+
+The wording of a printed `Refusal` or `StepId`, and the demo, are only tested. The tests also compare the table with a plain model that reruns the page from the top. They do that on every small page about one name, and on random edits, which give names in any order and with repeats, and have refused calls between them.
