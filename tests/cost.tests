@@ -4,7 +4,7 @@
 import symbols { SafeRange, Step, SymbolTable }
 import tasks
 
-// This is enough for a few binary searches, and too little to visit a hundred steps.
+// This is enough for a few binary searches, and too little for a few hundred.
 const a_few_searches = 20us
 
 fn within_limit(limit: Duration, work: fn() -> Bool fails symbols.Refusal) -> Bool {
@@ -18,4 +18,73 @@ test "a cell's safe range is quick to find when every cell defines a name that n
   expect within_limit(a_few_searches, () => {
     table.safe_range(cells[0]) == SafeRange { first: 1, last: 1000 }
   })
+}
+
+// What a step declares about the one name, x.
+type Shape { reads: Bool, defines: Bool, erases: Bool }
+
+fn Shape.step(self) -> Step { Step(x_if(@reads), x_if(@defines), x_if(@erases)) }
+
+fn x_if(is_declared: Bool) -> List<Text> {
+  if is_declared { ["x"] } else { [] }
+}
+
+// A long page is made of a few runs, each of which repeats a short pattern.
+type Pattern = List<Shape> where it.size <= 3
+type Runs = List<Pattern> where it.size <= 3
+
+const repeats = 2000
+
+fn table_of(runs: [Pattern]) -> SymbolTable {
+  var table = SymbolTable()
+  for pattern in runs {
+    for _ in 0..repeats {
+      for shape in pattern { _ = table.append(shape.step()) }
+    }
+  }
+
+  table
+}
+
+// Holds each question about one name to the cost that README.md gives it.
+fn expect_quick_answers(table: SymbolTable) {
+  expect_quick_list(() => table.definitions_of("x"))
+
+  // Only an erasure may search again, and only for an unused definition and an undefined use.
+  mistakes = min(table.unused_definitions().size, table.undefined_uses().size)
+
+  // The stride shares no factor with a pattern's size, so it meets each of the pattern's shapes.
+  for position in 0..table.size() by 199 {
+    id = table.id_at(position) else panic("the position is on the page")
+    step = table.step(id) else panic("{id} is on the page")
+    is_erasure = step.erases.has("x") and not step.defines.has("x")
+    limit = a_few_searches * if is_erasure { 1 + mistakes } else { 1 }
+    expect within_limit(limit, () => table.safe_range(id).first <= position)
+    expect within_limit(a_few_searches, () => table.resolve(id, "x") != id)
+    expect_quick_list(() => table.uses_of(id, "x"))
+  }
+}
+
+// A list may cost a little more for each step that it has, but not for those that it leaves out.
+fn expect_quick_list(list: fn() -> List<symbols.StepId> fails symbols.Refusal) {
+  expected = list()
+  expect within_limit(a_few_searches + 1us * expected.size, () => list() == expected)
+}
+
+test "a question about one name is quick on a page of any long runs" (runs: Runs) {
+  set_time_limit(120s)
+  expect_quick_answers(table_of(runs))
+}
+
+test "a question about one name is quick on every page that repeats three steps" {
+  set_time_limit(120s)
+  shapes = List.filled_by(8, n => {
+    Shape { reads: (n & 1) != 0, defines: (n & 2) != 0, erases: (n & 4) != 0 }
+  })
+
+  for a in shapes {
+    for b in shapes {
+      for c in shapes { expect_quick_answers(table_of([[a, b, c]])) }
+    }
+  }
 }
