@@ -54,13 +54,13 @@ pub fn SymbolTable.remove(edit self, id: StepId) -> List<Change> fails Refusal {
   @watch_reach(edit watched, position + 1, @page.rows[position].step.value)
 
   @readers.remove(@page, position)
+  @definers.remove(@page, position)
   @writers.remove(@page, position)
   @page.remove(position)
 
-  // The readers' index doesn't have the step now, so it's right for the new page.
+  // The indexes don't have the step now, so they're right for the new page.
   proof @readers.survives_edit(old @page, @page, id)
-
-  // And so is the writers'.
+  proof @definers.survives_edit(old @page, @page, id)
   proof @writers.survives_edit(old @page, @page, id)
   proof covers_edit(old @page, @page, id, watched)
   @changes(watched, proof_only(old @page))
@@ -96,11 +96,14 @@ pub fn SymbolTable.move(edit self, id: StepId, to: Int) -> List<Change> fails Re
   }
 
   @readers.remove(@page, from)
+  @definers.remove(@page, from)
   @writers.remove(@page, from)
   @page.move(from, to)
   proof @readers.survives_edit(old @page, @page, id)
+  proof @definers.survives_edit(old @page, @page, id)
   proof @writers.survives_edit(old @page, @page, id)
   @readers.add(@page, to)
+  @definers.add(@page, to)
   @writers.add(@page, to)
   proof covers_edit(old @page, @page, id, watched)
   @changes(watched, proof_only(old @page))
@@ -127,11 +130,14 @@ pub fn SymbolTable.replace(edit self, id: StepId, take step: Step) -> List<Chang
   @watch_reach(edit watched, position + 1, step)
 
   @readers.remove(@page, position)
+  @definers.remove(@page, position)
   @writers.remove(@page, position)
   @page.replace(position, step)
   proof @readers.survives_edit(old @page, @page, id)
+  proof @definers.survives_edit(old @page, @page, id)
   proof @writers.survives_edit(old @page, @page, id)
   @readers.add(@page, position)
+  @definers.add(@page, position)
   @writers.add(@page, position)
   proof covers_edit(old @page, @page, id, watched)
   @changes(watched, proof_only(old @page))
@@ -143,6 +149,7 @@ fn SymbolTable.put(edit self, position: Size, take step: Step) -> StepId {
 
   id = @page.insert(position, step)
   @readers.add(@page, position)
+  @definers.add(@page, position)
   @writers.add(@page, position)
   id
 }

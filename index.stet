@@ -1,4 +1,4 @@
-// For each name, the steps that read it or those that write it, in page order.
+// For each name, the steps that have one role, such as those that read it, in page order.
 //
 // The lists hold ids and not positions, so an edit only touches the lists of the edited step's own
 // names. Remove that step before the page changes, and add it again afterward.

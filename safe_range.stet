@@ -53,13 +53,13 @@ pub fn SymbolTable.safe_range(self, id: StepId) -> SafeRange fails Refusal {
   SafeRange { first, last }
 }
 
-// A reader stays below the first writer that hides something else from it.
+// A reader stays below the definition that it sees, or the erasure that hides one from it.
 fn SymbolTable.top_for_reader(self, position: Size, name: Str) -> Size {
   proved require reads_at(@page, position, name)
   claim result <= position and (result == 0 or stops(@page, position, :reader, name, result - 1))
   claim every other in result..position { not stops(@page, position, :reader, name, other) }
 
-  @top_while_it_means(@writers, position, name, @lookup(position, name))
+  @unchanged_since(position, name)
 }
 
 // A reader stays above the first writer that would show it something else.
@@ -69,21 +69,7 @@ fn SymbolTable.bottom_for_reader(self, position: Size, name: Str) -> Size {
     and (result == @size() - 1 or stops(@page, position, :reader, name, result + 1))
   claim every other in position + 1..=result { not stops(@page, position, :reader, name, other) }
 
-  seen = @lookup(position, name)
-  var start = position + 1
-  while @writers.first_from(@page, name, start) is some(writer) {
-    invariant position < start <= @size()
-    invariant every other in position + 1..start {
-      not stops(@page, position, :reader, name, other)
-    }
-
-    decreases @size() - start
-
-    if @left_by(writer, name) != seen { return writer - 1 }
-    start = writer + 1
-  }
-
-  @size() - 1
+  (@next_change(position + 1, name, @lookup(position, name)) else @size()) - 1
 }
 
 // A writer stays below any reader that would then see something else. If a reader depends on it, it
@@ -93,7 +79,8 @@ fn SymbolTable.top_for_writer(self, position: Size, name: Str) -> Size {
   claim result <= position and (result == 0 or stops(@page, position, :writer, name, result - 1))
   claim every other in result..position { not stops(@page, position, :writer, name, other) }
 
-  top = @top_while_it_means(@readers, position, name, @left_by(position, name))
+  reader = @last_reader_unlike(position, name, @left_by(position, name))
+  top = (reader else -1) + 1
   if @first_dependent(position, name) is none { return top }
   previous = @writers.last_above(@page, name, position) else return top
   max(top, previous + 1)
@@ -109,57 +96,72 @@ fn SymbolTable.bottom_for_writer(self, position: Size, name: Str) -> Size {
 
   if @first_dependent(position, name) is some(reader) { return reader - 1 }
 
+  // Otherwise the stop is the writer above the first use that doesn't see what this step leaves.
+  proof reached_readers_agree(@page, name)
   left = @left_by(position, name)
-  var start = position + 1
-  while @writers.first_from(@page, name, start) is some(writer) {
-    invariant position < start <= @size()
-    invariant every other in position + 1..start {
-      not stops(@page, position, :writer, name, other)
-    }
-
-    decreases @size() - start
-
-    if @left_by(writer, name) != left and @first_reached(writer + 1, name) is not none {
-      return writer - 1
-    }
-
-    start = writer + 1
-  }
-
-  @size() - 1
+  reader = @first_reader_unlike(position + 1, name, left) else return @size() - 1
+  stop = @writers.last_above(@page, name, reader) else never
+  prove is_reached(@page, stop + 1, reader, name)
+  stop - 1
 }
 
-// Goes up through a name's steps in `index`, and stops below one to which it means something else.
-fn SymbolTable.top_while_it_means(
-  self,
-  index: Index,
-  position: Size,
-  name: Str,
-  expected: StepId?,
-) -> Size {
-  proved require index.covers(@page) and position <= @size()
+// The first position from which a name keeps the meaning that it has at `position`.
+fn SymbolTable.unchanged_since(self, position: Size, name: Str) -> Size {
+  proved require position <= @size()
   claim result <= position
-  claim result == 0
-    or (@page.rows[result - 1].step.mentions(index.role, name)
-      and meaning(@page, result - 1, name) != expected)
-  claim every other in result..position {
-    if @page.rows[other].step.mentions(index.role, name) { meaning(@page, other, name) == expected }
+  claim every at in result..position { meaning(@page, at, name) == meaning(@page, position, name) }
+  claim result == 0 or meaning(@page, result - 1, name) != meaning(@page, position, name)
+
+  definer = @definers.last_above(@page, name, position) else return 0
+  if @lookup(position, name) is none { @reach_end(definer + 1, name) } else { definer + 1 }
+}
+
+// The first writer at or below `start` that gives a name another meaning than `seen`, which is none
+// or a definition above. Erasing a name that's already undefined doesn't.
+fn SymbolTable.next_change(self, start: Size, name: Str, seen: StepId?) -> Size? {
+  if seen is none {
+    @definers.first_from(@page, name, start)
+  } else {
+    @writers.first_from(@page, name, start)
   }
+}
 
-  var end = position
-  while index.last_above(@page, name, end) is some(other) {
-    invariant end <= position
-    invariant every done in end..position {
-      if @page.rows[done].step.mentions(index.role, name) { meaning(@page, done, name) == expected }
-    }
+// The last reader above `below` to which a name doesn't mean `expected`.
+fn SymbolTable.last_reader_unlike(self, below: Size, name: Str, expected: StepId?) -> Size? {
+  proved require below <= @size()
+  claim if result is some(reader) { reader < below and is_unlike(@page, reader, name, expected) }
+  claim every other in (result else -1) + 1..below { not is_unlike(@page, other, name, expected) }
 
+  var end = below
+  while @readers.last_above(@page, name, end) is some(reader) {
+    invariant end <= below
+    invariant every other in end..below { not is_unlike(@page, other, name, expected) }
     decreases end
 
-    if @lookup(other, name) != expected { return other + 1 }
-    end = other
+    if @lookup(reader, name) != expected { return reader }
+    end = @unchanged_since(reader, name)
   }
 
-  0
+  none
+}
+
+// The first reader at or below `from` to which a name doesn't mean `expected`.
+fn SymbolTable.first_reader_unlike(self, from: Size, name: Str, expected: StepId?) -> Size? {
+  proved require from <= @size()
+  claim if result is some(reader) { from <= reader and is_unlike(@page, reader, name, expected) }
+  claim every other in from..(result else @size()) { not is_unlike(@page, other, name, expected) }
+
+  var start = from
+  while @readers.first_from(@page, name, start) is some(reader) {
+    invariant from <= start <= @size()
+    invariant every other in from..start { not is_unlike(@page, other, name, expected) }
+    decreases @size() - start
+
+    if @lookup(reader, name) != expected { return reader }
+    start = (try @next_change(reader, name, expected)) + 1
+  }
+
+  none
 }
 
 // The first reader that would see something else without this writer. Erasing a name that's already

@@ -24,13 +24,14 @@ pub fn Step.new(reads: [Text] = [], defines: [Text] = [], erases: [Text] = []) -
 }
 
 // A writer of a name is a step that defines or erases it.
-pub type Role = reader | writer
+pub type Role = reader | definer | writer
 
 internal fn Step.names(self, role: Role) -> Set<Text> {
   claim every name: Text { result.has(name) == @mentions(role, name) }
 
   match role {
     :reader => @reads
+    :definer => @defines
     :writer => @defines.union(@erases)
   }
 }
@@ -38,6 +39,7 @@ internal fn Step.names(self, role: Role) -> Set<Text> {
 internal spec fn Step.mentions(self, role: Role, name: Str) -> Bool {
   match role {
     :reader => @reads.has(name)
+    :definer => @defines.has(name)
     :writer => @defines.has(name) or @erases.has(name)
   }
 }

@@ -31,14 +31,20 @@ Refusal is Shown {
   }
 }
 
-pub type SymbolTable { page: Page, readers: Index, writers: Index }
+pub type SymbolTable { page: Page, readers: Index, definers: Index, writers: Index }
   claim @readers.role == :reader and @readers.covers(@page)
+  claim @definers.role == :definer and @definers.covers(@page)
   claim @writers.role == :writer and @writers.covers(@page)
 
 pub fn SymbolTable.new() -> SymbolTable {
   claim result.ids().is_empty()
 
-  SymbolTable { page: Page.new(), readers: Index.new(:reader), writers: Index.new(:writer) }
+  SymbolTable {
+    page: Page.new(),
+    readers: Index.new(:reader),
+    definers: Index.new(:definer),
+    writers: Index.new(:writer),
+  }
 }
 
 pub fn SymbolTable.size(self) -> Size { @page.rows.size }
@@ -103,9 +109,7 @@ pub fn SymbolTable.definitions_of(self, name: Str) -> List<StepId> {
 
   claim is_from_the_top(result, @page)
 
-  @writers.between(@page, name, 0, @size())
-    .filter(writer => @page.rows[writer].step.defines.has(name))
-    .map(writer => @page.rows[writer].id)
+  @definers.between(@page, name, 0, @size()).map(definer => @page.rows[definer].id)
 }
 
 // The steps whose use of `name` means this step's definition, from the top.

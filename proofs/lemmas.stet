@@ -35,6 +35,17 @@ proof fn reach_is_uses(page: Page, writer: Int, name: Str) {
   }
 }
 
+// A reader sees what the name means at any position that reaches it.
+proof fn reached_readers_agree(page: Page, name: Str) {
+  claim every start in 0..=page.rows.size {
+    every reader in 0..page.rows.size {
+      if is_reached(page, start, reader, name) {
+        meaning(page, reader, name) == meaning(page, start, name)
+      }
+    }
+  }
+}
+
 // `writer` is the last step above `step` that defines or erases the name.
 spec fn follows(page: Page, step: StepId, writer: StepId, name: Str) -> Bool {
   page.has(step)

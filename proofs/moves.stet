@@ -10,6 +10,7 @@ spec fn stops(page: Page, from: Int, role: Role, name: Str, other: Int) -> Bool 
     :reader => reads_at(page, from, name)
       and writes_at(page, other, name)
       and meaning(page, if other < from { other } else { other + 1 }, name) != seen
+    :definer => false  // A definer is a writer, and is stopped as one.
     :writer if other < from => writes_at(page, from, name)
       and ((reads_at(page, other, name) and meaning(page, other, name) != left)
         or (other == last_writer(page, from, name)
@@ -21,6 +22,11 @@ spec fn stops(page: Page, from: Int, role: Role, name: Str, other: Int) -> Bool 
           and meaning(page, other + 1, name) != left
           and is_read(page, other + 1, name)))
   }
+}
+
+// The step at `reader` reads the name, which doesn't mean `expected` to it.
+spec fn is_unlike(page: Page, reader: Int, name: Str, expected: StepId?) -> Bool {
+  reads_at(page, reader, name) and meaning(page, reader, name) != expected
 }
 
 // Some use would see a definition put just above `start`.

@@ -61,6 +61,15 @@ fn long_page() {
   })
 }
 
+// No use depends on the order of these steps, so each can pass all the others.
+fn free_steps(label: Str, step: Step) {
+  var table = SymbolTable()
+  for _ in 0..size { _ = table.append(step) }
+  timed("find every safe range when each step {label}", () => {
+    table.ids().all(id => table.safe_range(id) == SafeRange { first: 0, last: size - 1 })
+  })
+}
+
 fn wide_step() {
   names = List.filled_by(size, n => "column {n}")
   var table = SymbolTable()
@@ -73,5 +82,7 @@ fn wide_step() {
 
 fn main() {
   long_page()
+  free_steps("defines an unused name", Step(defines: ["figure"]))
+  free_steps("reads and erases an undefined name", Step(reads: ["scratch"], erases: ["scratch"]))
   wide_step()
 }
