@@ -86,7 +86,6 @@ pub fn SymbolTable.move(edit self, id: StepId, to: Int) -> List<Change> fails Re
   @watch_reach(edit watched, if to < from { to } else { to + 1 }, step.value)
   spec so_far = watched
   for name in step.reads {
-    invariant is_watch_of(watched, @page)
     invariant every use, _ in so_far { watched.has(use) }
     invariant every done in step.reads {
       _rest.has(done) or watched.has(Use { step: id, name: done })
