@@ -81,6 +81,6 @@ These hold for every page and every sequence of edits. meaning.stet defines thei
 - A removed step's id never finds a step again.
 - Every call ends, and none panics.
 
-The proofs assume that memory doesn't run out, and that Stet's own library does what it claims. They say nothing of which step an id from another table names, or of the costs above, which were only measured.
+The proofs assume that memory doesn't run out, and that Stet's own library does what it claims. They say nothing of which step an id from another table names, or of the costs above. tests/cost.tests limits the work of the questions about one name, of listing unused definitions and undefined uses, and of edits at the bottom of the page. The other costs were only measured.
 
 The wording of a printed `Refusal` or `StepId`, and the demo, are only tested. The tests also compare the table with a plain model that reruns the page from the top. They do that on every small page about one name, and on random edits, which give names in any order and with repeats, and have refused calls between them.

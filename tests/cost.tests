@@ -88,3 +88,20 @@ test "a question about one name is quick on every page that repeats three steps"
     }
   }
 }
+
+test "building a page, editing it at the bottom and listing its mistakes take linear time" {
+  set_time_limit(120s)
+  step = Step(reads: ["x", "y"], defines: ["x", "z"])
+  size = 50_000
+  expect within_limit(a_few_searches * 2 * size, () => {
+    var table = SymbolTable()
+    for position in 0..size {
+      id = table.append(step)
+      _ = table.remove(table.insert(position, step).id)
+      _ = table.move(id, max(position - 1, 0))
+      _ = table.replace(id, step)
+    }
+
+    table.unused_definitions().size == size + 1 and table.undefined_uses().size == size + 1
+  })
+}
