@@ -60,12 +60,12 @@ A `Change` has the use's `step` and `name`, and the defining step `before` and `
 
 The other calls fail with a `Refusal` if they're given an id that isn't in the table (`:unknown_step`) or a position that's off the page (`:position_out_of_range`). If both are wrong, it names the id.
 
-Only reads count as uses. If the names that are left at the bottom are your program's output, append a step that reads them. They then aren't listed as unused, and safe ranges protect them.
+Only reads count as uses, so a move within a safe range can change what's left at the bottom. If that's your program's output, append a step that reads those names. They then aren't listed as unused, and safe ranges protect them. Have it read the names that must stay erased too, or a safe move may bring one back. Those are then listed as undefined uses.
 
-Nothing ties an id to one table. A copy of a table knows the ids that it had when it was copied, so you can try an edit on one. But an id from a different table, or one that a copy gave out afterward, may name the wrong step.
+Nothing ties an id to one table. A copy of a table knows the ids that it had when it was copied, so you can try an edit on one. But an id from a different table, or one that a copy gave out afterward, may name the wrong step. So if you undo edits by going back to a copy, forget the ids that were given out since, because new steps will get them.
 
 ## Cost
-`resolve` is a hash lookup and a binary search. `safe_range` takes a few of those for each of the step's names, however wide the range is. The exception is a step that erases a name, which searches again wherever an unused definition of that name lies between two undefined uses.
+`resolve` is a hash lookup and a binary search. `safe_range` takes a few of those for each of the step's names, however wide the range is. The exception is a step that erases a name, which searches again wherever an unused definition of that name lies between two undefined uses. `visible_at` and `visible_at_end` look at every name that the page defines or erases, however few are visible, which took 10 ms for 100,000 names.
 
 An edit renumbers the steps that it shifts, and looks again at the uses that the edited step reaches. On a page of 100,000 steps, an edit took about 30 to 40 microseconds, and one that changed 100,000 uses took 12 ms (test/large_page.stet). A removed step's id keeps 8 bytes for the life of the table.
 
