@@ -30,7 +30,8 @@ fn main() {
 demo/main.stet is a longer example. Build and run it with `stet build demo/main.stet -o tmp/demo && tmp/demo`.
 
 ## The rules
-- A step first reads, then erases and then defines. Erasing a name leaves it undefined until it's defined again.
+- A step first reads, then erases and then defines. Erasing a name leaves it undefined until it's defined again, and doesn't bring back an older definition.
+- A name that a step both erases and defines ends up defined. So a step that makes a temporary and deletes it should declare only the erasure.
 - A name is any text, compared byte for byte. One that's repeated in a step's list counts once, where it first appears.
 - A *use* is a step and a name that it reads. A *definition* is a step and a name that it defines.
 - Positions count from 0 at the top. A `StepId` follows its step through every edit, and isn't reused.
@@ -65,7 +66,7 @@ Only reads count as uses, so a move within a safe range can change what's left a
 Nothing ties an id to one table. A copy of a table knows the ids that it had when it was copied, so you can try an edit on one. But an id from a different table, or one that a copy gave out afterward, may name the wrong step. So if you undo edits by going back to a copy, forget the ids that were given out since, because new steps will get them.
 
 ## Cost
-`resolve` is a hash lookup and a binary search. `safe_range` takes a few of those for each of the step's names, however wide the range is. The exception is a step that erases a name, which searches again wherever an unused definition of that name lies between two undefined uses. `visible_at` and `visible_at_end` look at every name that the page defines or erases, however few are visible, which took 10 ms for 100,000 names.
+`resolve` is a hash lookup and a binary search. `safe_range` takes a few of those for each of the step's names, however wide the range is. The exception is a step that erases a name, which searches again wherever an unused definition of that name lies between two undefined uses. `visible_at` and `visible_at_end` look at every name that the page defines or erases, however few are visible, which took 10 ms for 100,000 names. Asking either slow question of every step on such a page can take minutes.
 
 An edit renumbers the steps that it shifts, and looks again at the uses that the edited step reaches. On a page of 100,000 steps, an edit took about 30 to 40 microseconds, and one that changed 100,000 uses took 12 ms (test/large_page.stet). A removed step's id keeps 8 bytes for the life of the table.
 
