@@ -57,6 +57,7 @@ pub fn SymbolTable.remove(edit self, id: StepId) -> List<Change> fails Refusal {
   @definers.remove(@page, position)
   @writers.remove(@page, position)
   @page.remove(position)
+  @runs.forget(id)
 
   // The indexes don't have the step now, so they're right for the new page.
   proof @readers.survives_edit(old @page, @page, id)
@@ -109,7 +110,8 @@ pub fn SymbolTable.move(edit self, id: StepId, to: Int) -> List<Change> fails Re
 }
 
 // Gives a step new declarations. It keeps its id, so a use of a name that it still defines doesn't
-// change. Nor do its own uses, since they only depend on the steps above.
+// change. Nor do its own uses, since they only depend on the steps above. The step is out of date
+// until it runs again, even if its declarations are the same, since its code may differ.
 pub fn SymbolTable.replace(edit self, id: StepId, take step: Step) -> List<Change> fails Refusal {
   claim if (old @page).has(id) { succeeds } else { fails :unknown_step(id) }
   claim if fails { identical(self, old self) }
@@ -132,6 +134,7 @@ pub fn SymbolTable.replace(edit self, id: StepId, take step: Step) -> List<Chang
   @definers.remove(@page, position)
   @writers.remove(@page, position)
   @page.replace(position, step)
+  @runs.mark_replaced(id)
   proof @readers.survives_edit(old @page, @page, id)
   proof @definers.survives_edit(old @page, @page, id)
   proof @writers.survives_edit(old @page, @page, id)

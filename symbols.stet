@@ -8,10 +8,11 @@ pub module
 must not panic
 must terminate
 
-part edits, safe_range, meaning, proofs/lemmas, proofs/edits, proofs/moves
+part edits, safe_range, out_of_date, meaning, proofs/lemmas, proofs/edits, proofs/moves
 
 import ./index { Index }
 import ./page as pages { Page, differ_only_in }
+import ./runs { Runs }
 import ./step as steps { Role }
 
 pub type Step = steps.Step
@@ -31,7 +32,7 @@ Refusal is Shown {
   }
 }
 
-pub type SymbolTable { page: Page, readers: Index, definers: Index, writers: Index }
+pub type SymbolTable { page: Page, readers: Index, definers: Index, writers: Index, runs: Runs }
   claim @readers.role == :reader and @readers.covers(@page)
   claim @definers.role == :definer and @definers.covers(@page)
   claim @writers.role == :writer and @writers.covers(@page)
@@ -44,6 +45,7 @@ pub fn SymbolTable.new() -> SymbolTable {
     readers: Index.new(:reader),
     definers: Index.new(:definer),
     writers: Index.new(:writer),
+    runs: Runs.new(),
   }
 }
 

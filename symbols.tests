@@ -206,3 +206,10 @@ test "an edit can be tried on a copy, which knows the same ids" {
   expect trial.remove(ids[0]).size == 1
   expect table.resolve(ids[1], "x") == ids[0]
 }
+
+test "a removed step's run is forgotten" {
+  var (table, ids) = table_of([reads("x")])
+  table.record_run(ids[0])
+  _ = table.remove(ids[0])
+  expect table.runs.last.is_empty()
+}

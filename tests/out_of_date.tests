@@ -1,0 +1,183 @@
+import symbols { Reason, Step, StepId, SymbolTable }
+
+// A table whose steps go by their titles.
+type Notebook { table: SymbolTable = SymbolTable(), ids: Map<Text, StepId> = Map() }
+
+fn Notebook.insert(edit self, position: Int, title: Str, step: Step) {
+  @ids[title] = @table.insert(position, step).id
+}
+
+fn Notebook.append(edit self, title: Str, step: Step) { @ids[title] = @table.append(step) }
+
+fn Notebook.move(edit self, title: Str, to: Int) { _ = @table.move(@ids[title], to) }
+
+fn Notebook.run(edit self, titles: [Text]) {
+  for title in titles { @table.record_run(@ids[title]) }
+}
+
+// Replaces a step with the same declarations, as when only its code is edited.
+fn Notebook.rewrite(edit self, title: Str) {
+  step = @table.step(@ids[title]) else panic("{title} is on the page")
+  expect @table.replace(@ids[title], step) == []
+}
+
+fn Notebook.title(self, id: StepId) -> Text { @ids.filter((_, each) => each == id).keys()[0] }
+
+fn Notebook.listed(self) -> List<(Text, Reason)> {
+  @table.out_of_date().map(each => (@title(each.step), each.reason))
+}
+
+const from_the_top: List<Text> = ["load", "clean", "fit", "score", "show", "plot"]
+
+fn analysis() -> Notebook {
+  var notebook = Notebook {}
+  notebook.append("load", Step(defines: ["df"]))
+  notebook.append("clean", Step(reads: ["df"], defines: ["df"]))
+  notebook.append("fit", Step(reads: ["df"], defines: ["model"]))
+  notebook.append("score", Step(reads: ["model", "df"], defines: ["acc"]))
+  notebook.append("show", Step(reads: ["acc"]))
+  notebook.append("plot", Step(reads: ["df"]))
+  notebook
+}
+
+fn finished_analysis() -> Notebook {
+  var notebook = analysis()
+  notebook.run(from_the_top)
+  notebook
+}
+
+test "every step is out of date until it has run" {
+  var notebook = analysis()
+  expect notebook.listed() == from_the_top.map(title => (title, Reason.never_run))
+
+  notebook.run(from_the_top)
+  expect notebook.listed() == []
+}
+
+test "replacing a step makes all that depend on it wait, even with the same declarations" {
+  var notebook = finished_analysis()
+  notebook.rewrite("load")
+  expect notebook.listed() == [
+    ("load", :replaced),
+    ("clean", :waiting("df")),
+    ("fit", :waiting("df")),
+    ("score", :waiting("model")),
+    ("show", :waiting("acc")),
+    ("plot", :waiting("df")),
+  ]
+
+  notebook.run(["load", "clean", "plot"])
+  expect notebook.listed()
+    == [("fit", :newer("df")), ("score", :waiting("model")), ("show", :waiting("acc"))]
+}
+
+test "removing a step changes its readers, and its id is then refused" {
+  var notebook = finished_analysis()
+  clean = notebook.ids["clean"]
+  _ = notebook.table.remove(clean)
+  listed = notebook.listed()
+  expect listed == [
+    ("fit", :changed("df")),
+    ("score", :waiting("model")),
+    ("show", :waiting("acc")),
+    ("plot", :changed("df")),
+  ]
+
+  expect notebook.table.record_run(clean) fails :unknown_step(clean)
+  expect notebook.listed() == listed
+}
+
+test "a use is compared with its last run, whatever happened between" {
+  var notebook = finished_analysis()
+  notebook.move("plot", 2)
+  expect notebook.listed() == []
+  notebook.move("plot", 1)
+  expect notebook.listed() == [("plot", :changed("df"))]
+  notebook.move("plot", 5)
+  expect notebook.listed() == []
+
+  notebook.move("plot", 1)
+  notebook.run(["plot"])
+  expect notebook.listed() == []
+  notebook.move("plot", 5)
+  expect notebook.listed() == [("plot", :changed("df"))]
+}
+
+test "running a step on stale results doesn't bring it up to date" {
+  var notebook = finished_analysis()
+  notebook.rewrite("fit")
+  notebook.run(["score", "show"])
+  expect notebook.listed()
+    == [("fit", :replaced), ("score", :waiting("model")), ("show", :waiting("acc"))]
+
+  notebook.run(["fit"])
+  expect notebook.listed() == [("score", :newer("model")), ("show", :waiting("acc"))]
+}
+
+test "a copy keeps its own record of runs" {
+  var notebook = finished_analysis()
+  other = copy notebook
+  notebook.run(["fit"])
+  expect notebook.listed() == [("score", :newer("model")), ("show", :waiting("acc"))]
+  expect other.listed() == []
+}
+
+test "a built-in is only at fault while a step defines its name" {
+  var notebook = Notebook {}
+  notebook.append("greet", Step(reads: ["print"]))
+  notebook.run(["greet"])
+  expect notebook.listed() == []
+
+  notebook.insert(0, "erase", Step(erases: ["print"]))
+  notebook.run(["erase"])
+  expect notebook.listed() == []
+
+  notebook.insert(1, "shadow", Step(defines: ["print"]))
+  expect notebook.listed() == [("shadow", :never_run), ("greet", :changed("print"))]
+  _ = notebook.table.remove(notebook.ids["shadow"])
+  expect notebook.listed() == []
+}
+
+test "a definition that ran again while a step didn't see it is newer when it does" {
+  var notebook = finished_analysis()
+  notebook.move("plot", 1)
+  notebook.run(["clean", "fit", "score", "show"])
+  notebook.move("plot", 5)
+  expect notebook.listed() == [("plot", :newer("df"))]
+}
+
+test "the reason is the first name at fault, and not the first kind of fault" {
+  var notebook = Notebook {}
+  notebook.append("a", Step(defines: ["a"]))
+  notebook.append("z", Step(defines: ["z"]))
+  notebook.append("sum", Step(reads: ["z", "a", "z"]))
+  notebook.run(["a", "z", "sum", "z"])
+  _ = notebook.table.remove(notebook.ids["a"])
+  expect notebook.listed() == [("sum", :newer("z"))]
+}
+
+test "a step that's replaced before it has run is listed as never run" {
+  var notebook = analysis()
+  notebook.rewrite("load")
+  expect notebook.listed()[0] == ("load", :never_run)
+}
+
+test "redefining or erasing a name doesn't depend on its earlier definition" {
+  var notebook = Notebook {}
+  notebook.append("first", Step(defines: ["x"]))
+  notebook.append("second", each(Step(defines: ["x"]), Step(erases: ["x"])))
+  notebook.append("use", Step(reads: ["x"]))
+  notebook.run(["first", "second", "use"])
+  notebook.rewrite("first")
+  expect notebook.listed() == [("first", :replaced)]
+}
+
+test "a refused edit makes nothing out of date" {
+  var notebook = finished_analysis()
+  plot = notebook.ids["plot"]
+  _ = notebook.table.remove(plot)
+  expect notebook.table.replace(plot, Step(defines: ["df"])) fails :unknown_step(plot)
+  expect notebook.table.move(notebook.ids["load"], 5) fails :position_out_of_range(5)
+  expect notebook.table.insert(6, Step(defines: ["df"])) fails :position_out_of_range(6)
+  expect notebook.listed() == []
+}
