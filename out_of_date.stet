@@ -33,6 +33,28 @@ pub fn SymbolTable.out_of_date(self) -> List<OutOfDate> {
   listed
 }
 
+// The steps to run, from the top, to bring the wanted ones up to date.
+pub fn SymbolTable.plan(self, wanted: [StepId]) -> List<StepId> fails Refusal {
+  var is_wanted = List.filled(@size(), false)
+  for id in wanted { is_wanted[@locate(id)] = true }
+
+  needed = @with_sources(is_wanted)
+  @out_of_date().map(each => each.step).filter(id => needed[@page.position(id)])
+}
+
+// Also marks each step whose definitions the marked ones use, directly or through other steps. A
+// definition is above its uses, so one pass from the bottom finds them all.
+fn SymbolTable.with_sources(self, take marked: List<Bool>) -> List<Bool> {
+  for position in reverse 0..@size() {
+    if not marked[position] { continue }
+    for name in @page.rows[position].step.reads {
+      if @lookup(position, name) is some(definer) { marked[@page.position(definer)] = true }
+    }
+  }
+
+  marked
+}
+
 // `is_stale` says which of the steps above this one are out of date.
 fn SymbolTable.reason(self, position: Size, is_stale: [Bool]) -> Reason? {
   row = @page.rows[position]

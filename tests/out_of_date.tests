@@ -27,6 +27,10 @@ fn Notebook.listed(self) -> List<(Text, Reason)> {
   @table.out_of_date().map(each => (@title(each.step), each.reason))
 }
 
+fn Notebook.plan(self, wanted: [Text]) -> List<Text> {
+  @table.plan(wanted.map(title => @ids[title])).map(id => @title(id))
+}
+
 const from_the_top: List<Text> = ["load", "clean", "fit", "score", "show", "plot"]
 
 fn analysis() -> Notebook {
@@ -49,9 +53,12 @@ fn finished_analysis() -> Notebook {
 test "every step is out of date until it has run" {
   var notebook = analysis()
   expect notebook.listed() == from_the_top.map(title => (title, Reason.never_run))
+  expect notebook.plan(["score"]) == ["load", "clean", "fit", "score"]
+  expect notebook.plan(["plot", "fit", "plot"]) == ["load", "clean", "fit", "plot"]
+  expect notebook.plan([]) == []
 
   notebook.run(from_the_top)
-  expect notebook.listed() == []
+  expect notebook.listed() == [] and notebook.plan(["score"]) == []
 }
 
 test "replacing a step makes all that depend on it wait, even with the same declarations" {
@@ -66,6 +73,7 @@ test "replacing a step makes all that depend on it wait, even with the same decl
     ("plot", :waiting("df")),
   ]
 
+  expect notebook.plan(["plot"]) == ["load", "clean", "plot"]
   notebook.run(["load", "clean", "plot"])
   expect notebook.listed()
     == [("fit", :newer("df")), ("score", :waiting("model")), ("show", :waiting("acc"))]
@@ -84,6 +92,7 @@ test "removing a step changes its readers, and its id is then refused" {
   ]
 
   expect notebook.table.record_run(clean) fails :unknown_step(clean)
+  expect notebook.plan(["plot", "clean"]) fails :unknown_step(clean)
   expect notebook.listed() == listed
 }
 
@@ -112,6 +121,7 @@ test "running a step on stale results doesn't bring it up to date" {
 
   notebook.run(["fit"])
   expect notebook.listed() == [("score", :newer("model")), ("show", :waiting("acc"))]
+  expect notebook.plan(["show"]) == ["score", "show"]
 }
 
 test "a copy keeps its own record of runs" {
@@ -170,6 +180,7 @@ test "redefining or erasing a name doesn't depend on its earlier definition" {
   notebook.run(["first", "second", "use"])
   notebook.rewrite("first")
   expect notebook.listed() == [("first", :replaced)]
+  expect notebook.plan(["second", "use"]) == []
 }
 
 test "a refused edit makes nothing out of date" {
@@ -180,4 +191,19 @@ test "a refused edit makes nothing out of date" {
   expect notebook.table.move(notebook.ids["load"], 5) fails :position_out_of_range(5)
   expect notebook.table.insert(6, Step(defines: ["df"])) fails :position_out_of_range(6)
   expect notebook.listed() == []
+}
+
+test "a plan follows what names mean now, and not what they meant at the last run" {
+  var notebook = finished_analysis()
+  notebook.rewrite("clean")
+  notebook.move("plot", 1)
+  expect notebook.plan(["plot"]) == ["plot"]
+}
+
+test "a refused plan names the first unknown id in the list" {
+  var notebook = analysis()
+  (show, plot) = (notebook.ids["show"], notebook.ids["plot"])
+  for id in [show, plot] { _ = notebook.table.remove(id) }
+  expect notebook.plan(["load", "plot", "show"]) fails :unknown_step(plot)
+  expect notebook.plan(["show", "plot"]) fails :unknown_step(show)
 }
