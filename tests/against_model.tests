@@ -3,11 +3,11 @@ import symbols { Step, StepId, SymbolTable }
 import ./model { Line }
 
 // With only three names, steps often share one.
-type Name = a | b | c
+pub type Name = a | b | c
 
 // A step's names come in any order, and may repeat, as a caller's may.
-type Names = List<Name> where it.size <= 4
-type Shape { reads: Names, defines: Names, erases: Names }
+pub type Names = List<Name> where it.size <= 4
+pub data Shape { reads: Names, defines: Names, erases: Names }
 
 fn spelled(names: [Name]) -> List<Text> { names.map(each => "{each.name}") }
 
@@ -18,12 +18,16 @@ fn Shape.line(self, id: StepId) -> Line {
 }
 
 // Each number picks a position.
-type Edit = append(Shape) | insert(u8, Shape) | remove(u8) | move(u8, u8) | replace(u8, Shape)
+pub type Edit = append(Shape) | insert(u8, Shape) | remove(u8) | move(u8, u8) | replace(u8, Shape)
 
 // The table and the model, edited together.
-type Pair { table: SymbolTable = SymbolTable(), lines: List<Line> = [], removed: List<StepId> = [] }
+pub data Pair {
+  table: SymbolTable = SymbolTable(),
+  lines: List<Line> = [],
+  removed: List<StepId> = [],
+}
 
-fn Pair.apply(edit self, action: Edit) {
+pub fn Pair.apply(edit self, action: Edit) {
   earlier = @lines
   size = earlier.size
   if size == 0 and action is :remove(_) | :move(_, _) | :replace(_, _) { return }
@@ -58,7 +62,7 @@ fn Pair.apply(edit self, action: Edit) {
 }
 
 // Makes each call that has to be refused. The model is left alone, so compare() sees any damage.
-fn Pair.try_mistakes(edit self) {
+pub fn Pair.try_mistakes(edit self) {
   step = Step(defines: spelled(Name.all))
   for position in [-1, @lines.size + 1] {
     expect @table.insert(position, step) fails :position_out_of_range(position)
@@ -82,7 +86,7 @@ fn Pair.try_mistakes(edit self) {
   }
 }
 
-fn Pair.compare(self) {
+pub fn Pair.compare(self) {
   names = spelled(Name.all)
   expect @table.ids() == @lines.map(line => line.id)
   expect @table.size() == @lines.size
@@ -148,14 +152,14 @@ test "the table agrees with the model over a long run of sparse steps" {
 }
 
 // Usually no name, and now and then several.
-fn few(edit rng: random.Rng) -> Names {
+pub fn few(edit rng: random.Rng) -> Names {
   var names = List<Name>()
   while names.size < 4 and rng.below(10) < 3 { names.push(Name.all[rng.below(3)]) }
   names
 }
 
 // The eight things that a step can declare about one name.
-fn one_name_shapes() -> List<Shape> {
+pub fn one_name_shapes() -> List<Shape> {
   List.filled_by(8, n => Shape { reads: a_if(n & 1), defines: a_if(n & 2), erases: a_if(n & 4) })
 }
 
@@ -164,7 +168,7 @@ fn a_if(bit: Int) -> Names {
 }
 
 // Every page of `size` steps that's about one name.
-fn small_pages(size: Size) -> List<Pair> {
+pub fn small_pages(size: Size) -> List<Pair> {
   var pages: List<Pair> = [Pair {}]
   for _ in 0..size {
     pages = pages.flat_map(page => one_name_shapes().map(shape => page.after(:append(shape))))

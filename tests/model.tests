@@ -1,7 +1,7 @@
 // A plain version of the table, written from SPEC.md. It runs the whole page from the top for each
 // question, as a notebook would, and calls nothing of the package's.
 
-import symbols { Change, Definition, SafeRange, StepId, Use }
+import symbols { Change, Definition, OutOfDate, Reason, SafeRange, StepId, Use }
 
 pub data Line { id: StepId, reads: List<Text>, defines: List<Text>, erases: List<Text> }
 
@@ -93,4 +93,55 @@ pub fn safe_range(lines: [Line], from: Size) -> SafeRange {
 
 fn is_safe(lines: [Line], from: Int, to: Int) -> Bool {
   changes(lines, moved(lines, from, to)).is_empty()
+}
+
+// The model keeps every run and every replacement, in the order that they happened.
+pub type Event = ran(StepId, List<Binding>) | replaced(StepId)
+
+pub fn run_of(lines: [Line], id: StepId) -> Event { :ran(id, uses_by(lines, id)) }
+
+pub fn uses_by(lines: [Line], id: StepId) -> List<Binding> {
+  bindings(lines).filter(each => each.step == id)
+}
+
+pub fn out_of_date(lines: [Line], history: [Event]) -> List<OutOfDate> {
+  var listed = List<OutOfDate>()
+  for line in lines {
+    if reason_for(lines, history, listed, line.id) is some(reason) {
+      listed.push(OutOfDate { step: line.id, reason })
+    }
+  }
+
+  listed
+}
+
+fn reason_for(lines: [Line], history: [Event], above: [OutOfDate], id: StepId) -> Reason? {
+  last = history.find_last_where(event => is_run_of(event, id)) else return :never_run
+  since = history[last + 1..]
+  if since.has(:replaced(id)) { return :replaced }
+
+  :ran(_, then) = history[last] else panic("it's a run")
+  for use in uses_by(lines, id) {
+    if not then.has(use) { return :changed(use.name) }
+    definer = use.definition else continue
+    if above.any(each => each.step == definer) { return :waiting(use.name) }
+    if since.any(event => is_run_of(event, definer)) { return :newer(use.name) }
+  }
+
+  none
+}
+
+fn is_run_of(event: Event, id: StepId) -> Bool { event is :ran(step, _) and step == id }
+
+pub fn plan(lines: [Line], history: [Event], wanted: [StepId]) -> List<StepId> {
+  var needed = copy wanted, done = 0
+  while done < needed.size {
+    for use in uses_by(lines, needed[done]) {
+      if use.definition is some(definer) { needed.push_unique(definer) }
+    }
+
+    done += 1
+  }
+
+  out_of_date(lines, history).map(each => each.step).filter(id => needed.has(id))
 }
