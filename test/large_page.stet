@@ -74,10 +74,39 @@ fn wide_step() {
   names = List.filled_by(size, n => "column {n}")
   var table = SymbolTable()
   load = table.append(Step(defines: names))
-  _ = table.append(Step(reads: names))
+  reader = table.append(Step(reads: names))
+  timed("run and plan a step that reads {size} names", () => {
+    table.record_run(load)
+    table.record_run(reader)
+    table.plan([reader]).is_empty()
+  })
+
   timed("move a step that defines {size} names", () => {
     table.safe_range(load).last == 0 and table.move(load, 1).size == size
   })
+}
+
+// Runs a page from the top, and replaces its first step, on which the last depends through the
+// rest.
+fn rerun(label: Str, step_at: fn(Int) -> Step) {
+  Console.print("On a page where {label}:")
+  var table = SymbolTable()
+  ids = List.filled_by(size, n => table.append(step_at(n)))
+  timed("  record every step's run", () => {
+    for id in ids { table.record_run(id) }
+    true
+  })
+
+  timed("  list nothing as out of date", () => table.out_of_date().is_empty())
+  _ = table.replace(ids[0], step_at(0))
+  timed("  list every step", () => table.out_of_date().map(each => each.step) == ids)
+  timed("  plan for the last step", () => table.plan([ids[size - 1]]) == ids)
+  timed("  plan for every step", () => table.plan(ids.reversed()) == ids)
+}
+
+// The step defines a name of its own, and reads those of the `count` steps above it.
+fn chain_step(n: Int, count: Int) -> Step {
+  Step(reads: List.filled_by(min(n, count), up => "value {n - 1 - up}"), defines: ["value {n}"])
 }
 
 fn main() {
@@ -85,4 +114,7 @@ fn main() {
   free_steps("defines an unused name", Step(defines: ["figure"]))
   free_steps("reads and erases an undefined name", Step(reads: ["scratch"], erases: ["scratch"]))
   wide_step()
+  rerun("each step reads the two above it", n => chain_step(n, 2))
+  rerun("each step reads the ten above it", n => chain_step(n, 10))
+  rerun("each step redefines one name", _ => Step(reads: ["x"], defines: ["x"]))
 }

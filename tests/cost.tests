@@ -105,3 +105,39 @@ test "building a page, editing it at the bottom and listing its mistakes take li
     table.unused_definitions().size == size + 1 and table.undefined_uses().size == size + 1
   })
 }
+
+// Each step defines a name of its own, and reads those of the two steps above it.
+fn chain(size: Size) -> SymbolTable {
+  var table = SymbolTable()
+  for n in 0..size {
+    _ = table.append(Step(List.filled_by(min(n, 2), up => "{n - 1 - up}"), ["{n}"]))
+  }
+
+  table
+}
+
+test "recording runs, listing and planning take linear time where uses fork and rejoin" {
+  set_time_limit(120s)
+  size = 100_000
+  expect within_limit(a_few_searches * size, () => {
+    var table = chain(size)
+    ids = table.ids()
+    for id in ids { table.record_run(id) }
+    if not table.out_of_date().is_empty() { return false }
+
+    _ = table.replace(ids[0], Step(defines: ["0"]))
+    table.out_of_date().map(each => each.step) == ids and table.plan([ids[size - 1]]) == ids
+  })
+}
+
+test "a million runs fit in less than a byte each" {
+  set_time_limit(120s)
+  expect tasks.isolated(limits: tasks.Limits { memory: 500_000 }, () => {
+    var table = chain(10)
+    for _ in 0..100_000 {
+      for id in table.ids() { table.record_run(id) }
+    }
+
+    table.out_of_date().is_empty()
+  })
+}
