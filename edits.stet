@@ -18,6 +18,7 @@ type Watched = Map<Use, StepId?>
 pub fn SymbolTable.append(edit self, take step: Step) -> StepId {
   claim is_insertion(old @page, @page, old @size(), result, old step)
   claim is_report([], old @page, @page)
+  claim identical(@runs, old @runs)
 
   @put(@size(), step)
 }
@@ -31,6 +32,7 @@ pub fn SymbolTable.insert(edit self, position: Int, take step: Step) -> Inserted
   }
 
   claim if succeeds { is_report(result.changes, old @page, @page) }
+  claim identical(@runs, old @runs)
 
   if not 0 <= position <= @size() { fail Refusal.position_out_of_range(position) }
 
@@ -47,6 +49,7 @@ pub fn SymbolTable.remove(edit self, id: StepId) -> List<Change> fails Refusal {
   claim if fails { identical(self, old self) }
   claim if succeeds { differ_only_in(old @page, @page, id) and not @page.has(id) }
   claim if succeeds { is_report(result, old @page, @page) }
+  claim keeps_other_runs(old @runs, @runs, id)
 
   position = @locate(id)
 
@@ -77,6 +80,7 @@ pub fn SymbolTable.move(edit self, id: StepId, to: Int) -> List<Change> fails Re
   claim if fails { identical(self, old self) }
   claim if succeeds { is_move(old @page, @page, id, to) }
   claim if succeeds { is_report(result, old @page, @page) }
+  claim identical(@runs, old @runs)
 
   from = @locate(id)
   if not 0 <= to < @size() { fail Refusal.position_out_of_range(to) }
@@ -123,6 +127,8 @@ pub fn SymbolTable.replace(edit self, id: StepId, take step: Step) -> List<Chang
   }
 
   claim if succeeds { is_report(result, old @page, @page) }
+  claim keeps_other_runs(old @runs, @runs, id)
+  claim @runs.last.has(id) == (old @runs).last.has(id) and not @runs.is_current(id)
 
   position = @locate(id)
 
@@ -148,6 +154,7 @@ pub fn SymbolTable.replace(edit self, id: StepId, take step: Step) -> List<Chang
 fn SymbolTable.put(edit self, position: Size, take step: Step) -> StepId {
   proved require position <= @size()
   claim is_insertion(old @page, @page, position, result, old step)
+  claim identical(@runs, old @runs)
 
   id = @page.insert(position, step)
   @readers.add(@page, position)

@@ -17,14 +17,31 @@ pub data OutOfDate { step: StepId, reason: Reason }
 
 // Notes that a step has just run, on the latest results of the steps whose definitions it sees.
 pub fn SymbolTable.record_run(edit self, id: StepId) fails Refusal {
+  claim if (old @page).has(id) { succeeds } else { fails :unknown_step(id) }
+  claim if fails { identical(self, old self) }
+  claim identical(@page, old @page)
+  claim if succeeds { adds_run(old @runs, @runs, id) }
+  claim if succeeds {
+    every name: Text {
+      if is_use(@page, id, name) {
+        seen_at_last_run(@page, @runs, id, name) == seen_by(@page, id, name)
+      }
+    }
+  }
+
   position = @locate(id)
   @runs.record(id, @page.rows[position].step.reads.map(name => @lookup(position, name)))
 }
 
 // The steps that aren't up to date, from the top.
 pub fn SymbolTable.out_of_date(self) -> List<OutOfDate> {
+  claim is_listing(result, @page, @runs, @size())
+
   var listed = List<OutOfDate>(), is_stale = List<Bool>()
   for position, row in @page.rows {
+    invariant is_listing(listed, @page, @runs, position)
+    invariant marks_the_stale(is_stale, @page, @runs, position)
+
     found = @reason(position, is_stale)
     is_stale.push(found is not none)
     if found is some(reason) { listed.push(OutOfDate { step: row.id, reason }) }
@@ -35,33 +52,99 @@ pub fn SymbolTable.out_of_date(self) -> List<OutOfDate> {
 
 // The steps to run, from the top, to bring the wanted ones up to date.
 pub fn SymbolTable.plan(self, wanted: [StepId]) -> List<StepId> fails Refusal {
-  var is_wanted = List.filled(@size(), false)
-  for id in wanted { is_wanted[@locate(id)] = true }
+  claim if wanted.first_where(id => not @page.has(id)) is some(unknown) {
+    fails :unknown_step(unknown)
+  } else {
+    succeeds
+  }
 
-  needed = @with_sources(is_wanted)
-  @out_of_date().map(each => each.step).filter(id => needed[@page.position(id)])
-}
-
-// Also marks each step whose definitions the marked ones use, directly or through other steps. A
-// definition is above its uses, so one pass from the bottom finds them all.
-fn SymbolTable.with_sources(self, take marked: List<Bool>) -> List<Bool> {
-  for position in reverse 0..@size() {
-    if not marked[position] { continue }
-    for name in @page.rows[position].step.reads {
-      if @lookup(position, name) is some(definer) { marked[@page.position(definer)] = true }
+  claim if succeeds {
+    every step: StepId {
+      result.has(step) == (is_needed(@page, wanted, step) and not is_up_to_date(@page, @runs, step))
     }
   }
 
-  marked
+  claim if succeeds { is_from_the_top(result, @page) }
+
+  needed = @needed_for(wanted)
+  stale = @out_of_date().map(each => each.step)
+  prove every step: StepId {
+    stale.has(step) == (@page.has(step) and not is_up_to_date(@page, @runs, step))
+  }
+
+  prove is_from_the_top(stale, @page)
+  planned = stale.filter(id => needed[@page.position(id)])
+  prove every step in stale {
+    if is_needed(@page, wanted, step) { needed[@page.position(step)] and planned.has(step) }
+  }
+
+  planned
+}
+
+// For each position, whether its step is wanted, or a wanted one depends on it.
+fn SymbolTable.needed_for(self, wanted: [StepId]) -> List<Bool> fails Refusal {
+  claim if wanted.first_where(id => not @page.has(id)) is some(unknown) {
+    fails :unknown_step(unknown)
+  } else {
+    succeeds
+  }
+
+  claim if succeeds {
+    result.size == @size()
+      and every at, row in @page.rows { result[at] == is_needed(@page, wanted, row.id) }
+  }
+
+  var needed = List.filled(@size(), false)
+  for count, id in wanted {
+    invariant needed.size == @size()
+    invariant every done in wanted[..count] { @page.has(done) }
+    invariant every at, row in @page.rows { needed[at] == wanted[..count].has(row.id) }
+
+    needed[@locate(id)] = true
+  }
+
+  // A definition is above its uses, so one pass from the bottom finds them all.
+  for position in reverse 0..@size() {
+    invariant needed.size == @size()
+    invariant every at, row in @page.rows {
+      needed[at] == is_needed_from(@page, wanted, row.id, position)
+    }
+
+    prove needed[position] == is_needed(@page, wanted, @page.rows[position].id)
+    if not needed[position] { continue }
+    spec so_far = needed
+    reads = @page.rows[position].step.reads
+    for name in reads {
+      invariant needed.size == @size()
+      invariant every at, row in @page.rows {
+        needed[at]
+          == (so_far[at] or any done in reads {
+            not _rest.has(done) and meaning(@page, position, done) == row.id
+          })
+      }
+
+      if @lookup(position, name) is some(definer) { needed[@page.position(definer)] = true }
+    }
+  }
+
+  needed
 }
 
 // `is_stale` says which of the steps above this one are out of date.
 fn SymbolTable.reason(self, position: Size, is_stale: [Bool]) -> Reason? {
+  proved require position < @size() and marks_the_stale(is_stale, @page, @runs, position)
+  claim (result is none) == is_up_to_date(@page, @runs, @page.rows[position].id)
+  claim if result is some(reason) { is_reason(@page, @runs, @page.rows[position].id, reason) }
+
   row = @page.rows[position]
   run = @runs.last.get(row.id) else return :never_run
   if run.is_replaced { return :replaced }
 
   for at, source in run.sources {
+    invariant every done in 0..at {
+      fault(@page, @runs, row.id, row.step.reads.key_at(done)) is none
+    }
+
     name = row.step.reads.key_at(at)
     if @lookup(position, name) != source { return :changed(name) }
     definer = source else continue

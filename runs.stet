@@ -1,6 +1,6 @@
 // What's remembered of each step's last run.
 
-import ./page { StepId }
+import ./page { Page, StepId }
 
 pub data Run {
   // A later run has a greater time. It means nothing else.
@@ -13,9 +13,15 @@ pub data Run {
 pub type Runs { pub readonly last: Map<StepId, Run>, next_time: Int }
   claim every _, run in @last { run.time < @next_time }
 
-pub fn Runs.new() -> Runs { Runs { last: Map(), next_time: 0 } }
+pub fn Runs.new() -> Runs {
+  claim result.last.is_empty()
+
+  Runs { last: Map(), next_time: 0 }
+}
 
 pub fn Runs.record(edit self, id: StepId, take sources: List<StepId?>) {
+  claim adds_run(old self, self, id) and @last[id].sources == old sources
+
   if @next_time == Int.max_value() { @renumber() }
   @last[id] = Run { time: @next_time, sources, is_replaced: false }
   @next_time += 1
@@ -34,7 +40,77 @@ pub fn Runs.has_run_since(self, id: StepId, other: StepId) -> Bool {
 
 // Starts the times again from 0, in the same order, so that no number of runs can overflow them.
 fn Runs.renumber(edit self) {
+  claim @next_time == @last.size
+  claim every id: StepId { agree_on(old self, self, id) }
+  claim every a: StepId {
+    every b: StepId { @has_run_since(a, b) == (old self).has_run_since(a, b) }
+  }
+
   times = @last.map((_, run) => run.time).sorted()
-  for _, edit run in @last { run.time = times.partition_point(time => time < run.time) }
+  prove every id: StepId {
+    if @last.get(id) is some(run) { times.has(run.time) }
+  }
+
+  for _, edit run in @last {
+    invariant every id, now in @last {
+      (old @last).has(id) and (_rest.has(id) or is_rank(times, (old @last)[id].time, now.time))
+    }
+
+    run.time = count_before(times, run.time)
+  }
+
   @next_time = times.size
+}
+
+fn count_before(times: [Int], time: Int) -> Size {
+  proved require times.is_sorted()
+  claim is_rank(times, time, result)
+
+  times.partition_point(other => other < time)
+}
+
+spec fn is_rank(times: [Int], time: Int, rank: Int) -> Bool {
+  0 <= rank <= times.size and every i, other in times { (i < rank) == (other < time) }
+}
+
+// The claims are written in terms of these definitions, which are never compiled.
+
+// The step has run, and hasn't been replaced since.
+pub spec fn Runs.is_current(self, id: StepId) -> Bool {
+  @last.get(id) is some(run) and not run.is_replaced
+}
+
+// The step has just run, and so later than any other. The others' records and order are the same.
+pub spec fn adds_run(earlier: Runs, later: Runs, ran: StepId) -> Bool {
+  later.is_current(ran)
+    and (every id: StepId { id == ran or agree_on(earlier, later, id) })
+    and (every id: StepId {
+      id == ran or later.has_run_since(ran, id) == earlier.last.has(id)
+    })
+    and every a: StepId {
+      every b: StepId {
+        a == ran or b == ran or later.has_run_since(a, b) == earlier.has_run_since(a, b)
+      }
+    }
+}
+
+// Every step but the edited one has the record that it had.
+pub spec fn keeps_other_runs(earlier: Runs, later: Runs, edited: StepId) -> Bool {
+  every id: StepId { id == edited or later.last.get(id) == earlier.last.get(id) }
+}
+
+// They have the same record of a step, apart from its time.
+pub spec fn agree_on(earlier: Runs, later: Runs, id: StepId) -> Bool {
+  was = earlier.last.get(id) else return not later.last.has(id)
+  later.last.get(id) is some(now)
+    and now.sources == was.sources
+    and now.is_replaced == was.is_replaced
+}
+
+// Only the page's steps have a record, and one that's current has a source for each read.
+pub spec fn Runs.fits(self, page: Page) -> Bool {
+  every id, run in @last {
+    page.has(id)
+      and (run.is_replaced or run.sources.size == page.rows[page.position(id)].step.reads.size)
+  }
 }

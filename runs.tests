@@ -1,4 +1,3 @@
-import ./page { Page }
 import ./step { Step }
 
 fn three_ids() -> (StepId, StepId, StepId) {

@@ -8,11 +8,12 @@ pub module
 must not panic
 must terminate
 
-part edits, safe_range, out_of_date, meaning, proofs/lemmas, proofs/edits, proofs/moves
+part edits, safe_range, out_of_date, meaning
+part proofs/lemmas, proofs/edits, proofs/moves, proofs/out_of_date
 
 import ./index { Index }
 import ./page as pages { Page, differ_only_in }
-import ./runs { Runs }
+import ./runs { Runs, adds_run, keeps_other_runs }
 import ./step as steps { Role }
 
 pub type Step = steps.Step
@@ -36,6 +37,7 @@ pub type SymbolTable { page: Page, readers: Index, definers: Index, writers: Ind
   claim @readers.role == :reader and @readers.covers(@page)
   claim @definers.role == :definer and @definers.covers(@page)
   claim @writers.role == :writer and @writers.covers(@page)
+  claim @runs.fits(@page)
 
 pub fn SymbolTable.new() -> SymbolTable {
   claim result.ids().is_empty()
