@@ -1,7 +1,7 @@
 // Laws about several calls, stated as a user of the package would see them. Each is a function that
 // makes those calls. This file has no "pub module" line, so users can't import it.
 
-import ./symbols { Change, Step, StepId, SymbolTable }
+import ./symbols { Change, OutOfDate, Step, StepId, SymbolTable }
 
 // SPEC.md's first rule: a step sees a definition just when that's above it, and no step in between
 // has redefined or erased the name.
@@ -184,4 +184,22 @@ pub fn removed_id_stays_unknown(take table: SymbolTable, id: StepId, edits: [Edi
   }
 
   table.position_of(id) is none
+}
+
+// A move within the safe range changes no step's being up to date, nor its reason.
+pub fn safe_move_keeps_the_reasons(
+  earlier: SymbolTable,
+  id: StepId,
+  to: Int,
+  entry: OutOfDate,
+) -> Bool {
+  claim succeeds and result
+
+  range = earlier.safe_range(id) catch _ { return earlier.position_of(id) is none }
+  if not range.first <= to <= range.last { return true }
+
+  var table = copy earlier
+  _ = table.move(id, to)
+  proof earlier.lists_the_same(table, entry)
+  table.out_of_date().has(entry) == earlier.out_of_date().has(entry)
 }
