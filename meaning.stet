@@ -269,3 +269,17 @@ spec fn is_needed(page: Page, wanted: [StepId], step: StepId) -> Bool {
         and is_needed(page, wanted, page.rows[below].id)
     })
 }
+
+// These let proved.stet speak of a table's runs.
+
+internal spec fn SymbolTable.is_fresh(self, step: StepId) -> Bool {
+  is_up_to_date(@page, @runs, step)
+}
+
+internal spec fn SymbolTable.has_page_of(self, other: SymbolTable) -> Bool {
+  identical(@page, other.page)
+}
+
+internal spec fn SymbolTable.needs(self, wanted: [StepId], step: StepId) -> Bool {
+  is_needed(@page, wanted, step)
+}

@@ -203,3 +203,59 @@ pub fn safe_move_keeps_the_reasons(
   proof earlier.lists_the_same(table, entry)
   table.out_of_date().has(entry) == earlier.out_of_date().has(entry)
 }
+
+fn is_listed(table: SymbolTable, id: StepId) -> Bool {
+  claim result == (table.ids().has(id) and not table.is_fresh(id))
+
+  table.out_of_date().any(entry => entry.step == id)
+}
+
+// Running a plan in order brings every wanted step up to date, and makes no other out of date.
+pub fn plan_is_enough(earlier: SymbolTable, wanted: [StepId], id: StepId) -> Bool {
+  claim succeeds and result
+
+  plan = earlier.plan(wanted) catch _ {
+    return wanted.any(each => earlier.position_of(each) is none)
+  }
+
+  var table = copy earlier
+  for at, step in plan {
+    invariant table.has_page_of(earlier)
+    invariant every other: StepId {
+      table.is_fresh(other) == (earlier.is_fresh(other) or plan[..at].has(other))
+    }
+
+    spec before = table
+    table.record_run(step)
+    prove plan.has(step) and not plan[..at].has(step)
+    proof earlier.needs_sources(wanted, step)
+    proof before.run_refreshes(table, step)
+  }
+
+  not is_listed(table, id) or (is_listed(earlier, id) and not wanted.has(id))
+}
+
+// None of a plan's steps could be left out, whatever else is run and in whatever order.
+pub fn plan_needs_each_step(
+  earlier: SymbolTable,
+  wanted: [StepId],
+  left_out: StepId,
+  runs: [StepId],
+) -> ProofOnly<Bool> {
+  claim result
+
+  plan = earlier.plan(wanted) catch _ { [] }
+  if not plan.has(left_out) or runs.has(left_out) { return proof_only(true) }
+
+  var table = copy earlier
+  for step in runs {
+    invariant table.has_page_of(earlier) and not table.is_fresh(left_out)
+
+    spec before = table
+    table.record_run(step) catch _ { continue }
+    proof before.run_refreshes_no_other(table, step, left_out)
+  }
+
+  proof table.holds_up(wanted, left_out)
+  proof_only(any id in wanted { is_listed(table, id) })
+}

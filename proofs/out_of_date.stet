@@ -68,3 +68,93 @@ internal proof fn SymbolTable.lists_the_same(self, later: SymbolTable, entry: Ou
   lists_every_reason(later.out_of_date(), later.page, @runs, entry)
   if @page.has(entry.step) { order_is_ignored(@page, later.page, @runs, entry.step) }
 }
+
+// A run brings no other step up to date. If its step was out of date, it makes none out of date.
+proof fn run_leaves_others(page: Page, earlier: Runs, later: Runs, ran: StepId, step: StepId) {
+  require adds_run(earlier, later, ran) and page.has(step) and step != ran
+  claim if is_up_to_date(page, later, step) { is_up_to_date(page, earlier, step) }
+  claim if is_up_to_date(page, earlier, step) and not is_up_to_date(page, earlier, ran) {
+    is_up_to_date(page, later, step)
+  }
+
+  decreases page.position(step)
+
+  prove agree_on(earlier, later, step)
+  prove every name in page.rows[page.position(step)].step.reads {
+    (fault(page, later, step, name) is not none
+        or not earlier.is_current(step)
+        or fault(page, earlier, step, name) is none)
+      and (fault(page, earlier, step, name) is not none
+        or is_up_to_date(page, earlier, ran)
+        or fault(page, later, step, name) is none)
+  } by {
+    prove seen_at_last_run(page, earlier, step, name) == seen_at_last_run(page, later, step, name)
+    if seen_by(page, step, name) is some(definer) and definer != ran {
+      run_leaves_others(page, earlier, later, ran, definer)
+    }
+  }
+}
+
+internal proof fn SymbolTable.run_refreshes_no_other(
+  self,
+  later: SymbolTable,
+  ran: StepId,
+  step: StepId,
+) {
+  require later.has_page_of(self) and adds_run(@runs, later.runs, ran) and step != ran
+  claim if later.is_fresh(step) { @is_fresh(step) }
+
+  if @page.has(step) { run_leaves_others(@page, @runs, later.runs, ran, step) }
+}
+
+// Running a step that's out of date, on definitions that aren't, changes just that step's state.
+internal proof fn SymbolTable.run_refreshes(self, later: SymbolTable, ran: StepId) {
+  require later.has_page_of(self) and adds_run(@runs, later.runs, ran)
+  require @page.has(ran) and not @is_fresh(ran)
+  require every name: Text {
+    if is_use(@page, ran, name) {
+      seen_at_last_run(@page, later.runs, ran, name) == seen_by(@page, ran, name)
+    }
+  }
+
+  require every definer: StepId {
+    if uses_directly(@page, ran, definer) { @is_fresh(definer) }
+  }
+
+  claim every step: StepId { later.is_fresh(step) == (@is_fresh(step) or step == ran) }
+
+  prove every step: StepId {
+    if step != ran and @page.has(step) { later.is_fresh(step) == @is_fresh(step) }
+  } by {
+    run_leaves_others(@page, @runs, later.runs, ran, step)
+  }
+
+  prove later.is_fresh(ran)
+}
+
+// All that a needed step uses is needed too, and is above it.
+internal proof fn SymbolTable.needs_sources(self, wanted: [StepId], user: StepId) {
+  require @needs(wanted, user)
+  claim every definer: StepId {
+    if uses_directly(@page, user, definer) {
+      @needs(wanted, definer) and @page.position(definer) < @page.position(user)
+    }
+  }
+
+  prove @page.rows[@page.position(user)].id == user
+}
+
+// While a needed step is out of date, so is a wanted one.
+internal proof fn SymbolTable.holds_up(self, wanted: [StepId], step: StepId) {
+  require @needs(wanted, step) and not @is_fresh(step)
+  claim any id in wanted { @page.has(id) and not @is_fresh(id) }
+  decreases @size() - @page.position(step)
+
+  prove every below in @page.position(step) + 1..@size() {
+    if uses_directly(@page, @page.rows[below].id, step) and @needs(wanted, @page.rows[below].id) {
+      any id in wanted { @page.has(id) and not @is_fresh(id) }
+    }
+  } by {
+    @holds_up(wanted, @page.rows[below].id)
+  }
+}
