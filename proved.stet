@@ -1,7 +1,7 @@
 // Laws about several calls, stated as a user of the package would see them. Each is a function that
 // makes those calls. This file has no "pub module" line, so users can't import it.
 
-import ./symbols { Change, OutOfDate, Step, StepId, SymbolTable }
+import ./symbols { Change, Computation, Notebook, OutOfDate, Step, StepId, SymbolTable }
 
 // SPEC.md's first rule: a step sees a definition just when that's above it, and no step in between
 // has redefined or erased the name.
@@ -258,4 +258,47 @@ pub fn plan_needs_each_step(
 
   proof table.holds_up(wanted, left_out)
   proof_only(any id in wanted { is_listed(table, id) })
+}
+
+pub type Action = change(Edit) | run(StepId)
+
+// After any edits and runs, a step that isn't listed has the result that running the whole page
+// from the top would give it, however results follow from a step's code and what it reads.
+pub fn up_to_date_results_are_right(
+  behavior: ProofOnly<SpecMap<Computation, Int>>,
+  actions: [Action],
+  id: StepId,
+) -> ProofOnly<Bool> {
+  claim result
+
+  var table = SymbolTable()
+  spec var notebook = Notebook { behavior, versions: SpecMap(), results: SpecMap() }
+  for at, action in actions {
+    invariant table.explains(notebook)
+
+    spec before = table
+    spec kept = notebook
+    match action {
+      :change(change) => {
+        _ = apply(edit table, change) catch _ { continue }
+        if change is :replace(step, _) {
+          spec notebook = Notebook { ..notebook, versions: notebook.versions.with_entry(step, at) }
+        }
+
+        proof before.edit_is_explained(table, kept, notebook)
+      }
+      :run(step) => {
+        table.record_run(step) catch _ { continue }
+        spec notebook = before.execute(notebook, step)
+        proof before.run_is_explained(table, kept, step)
+      }
+    }
+  }
+
+  proof table.fresh_results_are_right(notebook, table.size())
+  proof_only(
+    not table.ids().has(id)
+      or is_listed(table, id)
+      or notebook.results.get(id) == table.execute_all(notebook, table.size()).results.get(id)
+  )
 }
