@@ -39,6 +39,7 @@ pub fn SymbolTable.out_of_date(self) -> List<OutOfDate> {
 
   var listed = List<OutOfDate>(), is_stale = List<Bool>()
   for position, row in @page.rows {
+    // Whether a step is up to date depends only on the steps above it.
     invariant is_listing(listed, @page, @runs, position)
     invariant marks_the_stale(is_stale, @page, @runs, position)
 
@@ -68,11 +69,6 @@ pub fn SymbolTable.plan(self, wanted: [StepId]) -> List<StepId> fails Refusal {
 
   needed = @needed_for(wanted)
   stale = @out_of_date().map(each => each.step)
-  prove every step: StepId {
-    stale.has(step) == (@page.has(step) and not is_up_to_date(@page, @runs, step))
-  }
-
-  prove is_from_the_top(stale, @page)
   planned = stale.filter(id => needed[@page.position(id)])
   prove every step in stale {
     if is_needed(@page, wanted, step) { needed[@page.position(step)] and planned.has(step) }

@@ -220,15 +220,12 @@ pub fn plan_is_enough(earlier: SymbolTable, wanted: [StepId], id: StepId) -> Boo
 
   var table = copy earlier
   for at, step in plan {
-    invariant table.has_page_of(earlier)
     invariant every other: StepId {
       table.is_fresh(other) == (earlier.is_fresh(other) or plan[..at].has(other))
     }
 
     spec before = table
     table.record_run(step)
-    prove plan.has(step) and not plan[..at].has(step)
-    proof earlier.needs_sources(wanted, step)
     proof before.run_refreshes(table, step)
   }
 
@@ -249,6 +246,7 @@ pub fn plan_needs_each_step(
 
   var table = copy earlier
   for step in runs {
+    // Only its own run can bring a step up to date.
     invariant table.has_page_of(earlier) and not table.is_fresh(left_out)
 
     spec before = table

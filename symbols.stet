@@ -13,7 +13,7 @@ part proofs/lemmas, proofs/edits, proofs/moves, proofs/out_of_date, proofs/resul
 
 import ./index { Index }
 import ./page as pages { Page, differ_only_in }
-import ./runs { Runs, adds_run, agree_on, keeps_other_runs }
+import ./runs { Runs, adds_run, keeps_other_runs }
 import ./step as steps { Role }
 
 pub type Step = steps.Step

@@ -26,14 +26,6 @@ spec fn has_same_uses(earlier: Page, later: Page) -> Bool {
   }
 }
 
-proof fn use_is_the_same(earlier: Page, later: Page, step: StepId, name: Text) {
-  require has_same_uses(earlier, later) and is_use(earlier, step, name)
-  claim seen_by(earlier, step, name) == seen_by(later, step, name)
-
-  use = Use { step, name }
-  prove not is_changed(earlier, later, use.step, use.name)
-}
-
 proof fn order_is_ignored(earlier: Page, later: Page, runs: Runs, step: StepId) {
   require has_same_uses(earlier, later) and earlier.has(step)
   claim is_up_to_date(earlier, runs, step) == is_up_to_date(later, runs, step)
@@ -46,7 +38,6 @@ proof fn order_is_ignored(earlier: Page, later: Page, runs: Runs, step: StepId) 
   prove every name in earlier.rows[earlier.position(step)].step.reads {
     fault(earlier, runs, step, name) == fault(later, runs, step, name)
   } by {
-    use_is_the_same(earlier, later, step, name)
     if seen_by(earlier, step, name) is some(definer) {
       order_is_ignored(earlier, later, runs, definer)
     }
@@ -79,7 +70,6 @@ proof fn run_leaves_others(page: Page, earlier: Runs, later: Runs, ran: StepId, 
 
   decreases page.position(step)
 
-  prove agree_on(earlier, later, step)
   prove every name in page.rows[page.position(step)].step.reads {
     (fault(page, later, step, name) is not none
         or not earlier.is_current(step)
@@ -88,7 +78,6 @@ proof fn run_leaves_others(page: Page, earlier: Runs, later: Runs, ran: StepId, 
         or is_up_to_date(page, earlier, ran)
         or fault(page, later, step, name) is none)
   } by {
-    prove seen_at_last_run(page, earlier, step, name) == seen_at_last_run(page, later, step, name)
     if seen_by(page, step, name) is some(definer) and definer != ran {
       run_leaves_others(page, earlier, later, ran, definer)
     }
@@ -130,18 +119,6 @@ internal proof fn SymbolTable.run_refreshes(self, later: SymbolTable, ran: StepI
   }
 
   prove later.is_fresh(ran)
-}
-
-// All that a needed step uses is needed too, and is above it.
-internal proof fn SymbolTable.needs_sources(self, wanted: [StepId], user: StepId) {
-  require @needs(wanted, user)
-  claim every definer: StepId {
-    if uses_directly(@page, user, definer) {
-      @needs(wanted, definer) and @page.position(definer) < @page.position(user)
-    }
-  }
-
-  prove @page.rows[@page.position(user)].id == user
 }
 
 // While a needed step is out of date, so is a wanted one.

@@ -72,8 +72,6 @@ proof fn same_inputs(a: Notebook, b: Notebook, step: StepId, sources: [StepId?])
   }
 
   claim result_of(a, step, sources) == result_of(b, step, sources)
-
-  prove sources.map(source => input_from(a, source)) == sources.map(source => input_from(b, source))
 }
 
 proof fn sources_are_recorded(page: Page, runs: Runs, step: StepId) {
@@ -85,13 +83,6 @@ proof fn sources_are_recorded(page: Page, runs: Runs, step: StepId) {
   }
 
   claim runs.last[step].sources == sources_of(page, step)
-
-  reads = page.rows[page.position(step)].step.reads
-  prove every at in 0..reads.size {
-    runs.last[step].sources[at] == seen_by(page, step, reads.key_at(at))
-  } by {
-    prove is_use(page, step, reads.key_at(at)) and reads.position(reads.key_at(at)) == at
-  }
 }
 
 internal proof fn SymbolTable.run_is_explained(
@@ -116,10 +107,6 @@ internal proof fn SymbolTable.run_is_explained(
       after.results.get(step) == result_of(after, step, later.runs.last[step].sources)
     }
   } by {
-    if step != ran {
-      prove agree_on(@runs, later.runs, step) and is_undisturbed(@runs, step)
-    }
-
     same_inputs(notebook, after, step, later.runs.last[step].sources)
   }
 }
@@ -144,15 +131,6 @@ internal proof fn SymbolTable.edit_is_explained(
   }
 
   claim later.explains(after)
-
-  prove every step: StepId {
-    if is_undisturbed(later.runs, step) {
-      after.results.get(step) == result_of(after, step, later.runs.last[step].sources)
-    }
-  } by {
-    prove is_undisturbed(@runs, step)
-    same_inputs(notebook, after, step, later.runs.last[step].sources)
-  }
 }
 
 internal proof fn SymbolTable.fresh_results_are_right(self, notebook: Notebook, end: Int) {
@@ -170,14 +148,6 @@ internal proof fn SymbolTable.fresh_results_are_right(self, notebook: Notebook, 
     last = @page.rows[end - 1].id
     if @is_fresh(last) {
       sources_are_recorded(@page, @runs, last)
-      prove every source in sources_of(@page, last) {
-        if source is some(definer) {
-          @is_fresh(definer)
-            and @page.position(definer) < end - 1
-            and not @runs.has_run_since(definer, last)
-        }
-      }
-
       prove is_undisturbed(@runs, last)
       same_inputs(notebook, @execute_all(notebook, end - 1), last, sources_of(@page, last))
     }
