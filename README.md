@@ -1,5 +1,5 @@
 # Names Defined Down a Page
-`symbols` is a Stet package: a symbol table over an editable sequence of steps, such as a notebook's cells, a recipe for cleaning data or a list of formulas. Each step declares the names that it reads, defines and erases. A use means the nearest definition above it, and every edit tells you which uses now mean something else.
+`symbols` is a Stet package: a symbol table over an editable sequence of steps, such as a notebook's cells, a recipe for cleaning data or a list of formulas. Each step declares the names that it reads, defines and erases. A use means the nearest definition above it, and every edit tells you which uses now mean something else. Tell it when steps run, and it also tells you which must run again.
 
 Add it to your project, giving the path of this folder:
 
@@ -65,13 +65,96 @@ Only reads count as uses, so a move within a safe range can change what's left a
 
 Nothing ties an id to one table. A copy of a table knows the ids that it had when it was copied, so you can try an edit on one. But an id from a different table, or one that a copy gave out afterward, may name the wrong step. So if you undo edits by going back to a copy, forget the ids that were given out since, because new steps will get them.
 
+## What must run again
+The table runs nothing itself. You keep each step's results, and tell the table when a step has run.
+
+| Call | What it does |
+|-|-|
+| `record_run(id)` | Notes that a step has just run. Steps may run in any order and any number of times, even when what they read is stale. |
+| `out_of_date()` | Returns the steps that aren't up to date, from the top. Each is an `OutOfDate`, with the `step` and one `reason`. |
+| `plan(wanted)` | Returns the steps to run, from the top, to bring a list of steps up to date. They're the out-of-date ones among those and the steps whose definitions they use, directly or through other steps. The list's order and repeats don't matter. |
+
+`record_run` and `plan` fail with `:unknown_step` for the first id that isn't in the table, and change nothing.
+
+```stet
+import local/symbols { Step, StepId, SymbolTable }
+
+// Each step's code just adds a number to the values that it reads.
+type Sheet {
+  table: SymbolTable = SymbolTable(),
+  numbers: Map<StepId, Int> = Map(),
+  results: Map<StepId, Int> = Map(),
+}
+
+fn Sheet.add(edit self, take step: Step, number: Int) -> StepId {
+  id = @table.append(step)
+  @numbers[id] = number
+  id
+}
+
+fn Sheet.result(edit self, wanted: StepId) -> Int {
+  for id in @table.plan([wanted]) {
+    step = @table.step(id) else panic("a plan's steps are in the table")
+    definers = step.reads.filter_map(name => @table.resolve(id, name))
+    @results[id] = @numbers[id] + definers.sum(definer => @results[definer])
+    @table.record_run(id)
+  }
+
+  @results[wanted]
+}
+
+fn main() {
+  var sheet = Sheet {}
+  price = sheet.add(Step(defines: ["price"]), 100)
+  _ = sheet.add(Step(defines: ["postage"]), 5)
+  total = sheet.add(Step(reads: ["price", "postage"], defines: ["total"]), 0)
+  Console.print("{sheet.result(total)}")  // 105, after running all three steps
+
+  // The price's code changes, so it's replaced, although its declarations are the same.
+  sheet.numbers[price] = 80
+  _ = sheet.table.replace(price, Step(defines: ["price"]))
+
+  // This prints "step #0 was edited", and then "step #2 is waiting for price".
+  for stale in sheet.table.out_of_date() {
+    Console.print(match stale.reason {
+      :never_run => "{stale.step} hasn't run"
+      :replaced => "{stale.step} was edited"
+      :waiting(name) => "{stale.step} is waiting for {name}"
+      :changed(name) | :newer(name) => "{stale.step} has a new {name}"
+    })
+  }
+
+  Console.print("{sheet.result(total)}")  // 85, without running the postage again
+}
+```
+
+A step is up to date just when none of these reasons applies. `:never_run` comes first, and then `:replaced`. After those it's the first name at fault, in the order that the step gave its reads, with the first of the other three that applies to that name.
+
+| `Reason` | When it applies |
+|-|-|
+| `:never_run` | The step has never run. |
+| `:replaced` | It has been replaced since its last run, even with the same declarations. |
+| `:changed(name)` | The use means a different definition than at the step's last run, or has become defined or undefined. Only then and now are compared, whatever happened between. |
+| `:waiting(name)` | The step that defines the name is out of date. |
+| `:newer(name)` | The step that defines the name has run since this step's last run. |
+
+A use that was undefined at the run and is undefined now, such as a built-in, isn't at fault. Defining or erasing a name doesn't make a step depend on that name's earlier definitions.
+
+A step that's up to date has the result that running the whole page from the top would give it, as long as you keep to these:
+- Give a step the latest results of the steps that `resolve` names. One shared set of variables won't do, since a step further down may have overwritten a name.
+- Record each run whose results you keep, before any other edit or run.
+- Replace a step whenever its code changes, or anything else that it depends on and doesn't declare, such as a file that it loads.
+- A copy of a table starts with the same record of runs, and keeps its own from then on. So if you undo by going back to a copy, go back to the results that you had then too.
+
 ## Cost
 `resolve` is a hash lookup and a binary search. `safe_range` takes a few of those for each of the step's names, however wide the range is. The exception is a step that erases a name, which searches again wherever an unused definition of that name lies between two undefined uses. `visible_at` and `visible_at_end` look at every name that the page defines or erases, however few are visible, which took 10 ms for 100,000 names. Asking either slow question of every step on such a page can take minutes.
 
 An edit renumbers the steps that it shifts, and looks again at the uses that the edited step reaches. On a page of 100,000 steps, an edit took about 30 to 40 microseconds, and one that changed 100,000 uses took 12 ms (test/large_page.stet). A removed step's id keeps 8 bytes for the life of the table.
 
+`record_run` resolves each of the step's reads, and keeps only its last run. `out_of_date` and `plan` look at the whole page, however short their answer is, so ask for one plan of all the steps that you want, and not one for each. On 100,000 steps that each read the two above, recording every run took 20 ms, a listing 15 ms and a plan 40 ms.
+
 ## What's proved
-These hold for every page and every sequence of edits. meaning.stet defines their terms, and proved.stet states the main ones again using only the public calls.
+These hold for every page and every sequence of edits and runs. meaning.stet defines their terms, with runs.stet and proofs/results.stet, and proved.stet states the main ones again using only the public calls.
 - A use resolves to the nearest earlier definition whose name hasn't been erased since, and never to its own step's.
 - `visible_at`, `visible_at_end`, `definitions_of`, `uses_of`, `unused_definitions` and `undefined_uses` list all that they should and nothing else, once each, in the order given above.
 - Each edit reports exactly the uses whose definition changed, once each, in page order and then by name, with the `before` and `after` that `resolve` gives on each side of the edit.
@@ -80,8 +163,13 @@ These hold for every page and every sequence of edits. meaning.stet defines thei
 - A step has just the names that it was given, in the order in which they first appear.
 - A call that can be refused is refused just when its id is unknown or its position is off the page. The `Refusal` names that id or position, and the table is left as it was.
 - A removed step's id never finds a step again.
+- `out_of_date` lists just the steps that aren't up to date, each with the reason given above, and `plan` returns just the steps described above. Both are from the top, once each.
+- Recording a run leaves the page alone. An edit leaves the other steps' records of runs alone.
+- A step that isn't listed as out of date has the result that running the whole page from the top would give it. That's for a caller who keeps to the list above, and any results that depend only on a step's code and what it reads.
+- Running a plan in order brings every wanted step up to date, and makes no other step out of date. If one of its steps is left out, some wanted step stays out of date, whatever else is run.
+- Moving a step within its safe range changes no step's being up to date, nor its reason.
 - Every call ends, and none panics.
 
-The proofs assume that memory doesn't run out, and that Stet's own library does what it claims. They say nothing of which step an id from another table names, or of the costs above. tests/cost.tests limits the work of the questions about one name, of listing unused definitions and undefined uses, and of edits at the bottom of the page. The other costs were only measured.
+The proofs assume that memory doesn't run out, and that Stet's own library does what it claims. They say nothing of which step an id from another table names, or of the costs above. tests/cost.tests limits the work of the questions about one name, of listing unused definitions and undefined uses, of edits at the bottom of the page, and of recording, listing and planning on a long chain of uses. It also limits the memory that a million runs take. The other costs were only measured.
 
-The wording of a printed `Refusal` or `StepId`, and the demo, are only tested. The tests also compare the table with a plain model that reruns the page from the top. They do that on every small page about one name, and on random edits, which give names in any order and with repeats, and have refused calls between them.
+The wording of a printed `Refusal` or `StepId`, and the demo, are only tested. The tests also compare the table with a plain model that reruns the page from the top. They do that on every small page about one name, and on random edits, which give names in any order and with repeats, and have refused calls between them. They do the same for what's out of date and for plans, with runs among the edits.
