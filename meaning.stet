@@ -200,7 +200,7 @@ spec fn is_up_to_date(page: Page, runs: Runs, step: StepId) -> Bool {
     and every name in page.rows[page.position(step)].step.reads {
       seen_by(page, step, name) == seen_at_last_run(page, runs, step, name)
         and if seen_by(page, step, name) is some(definer) {
-          is_up_to_date(page, runs, definer) and not runs.has_run_since(definer, step)
+          is_up_to_date(page, runs, definer) and not runs.has_newer_results(definer, step)
         }
     }
 }
@@ -217,7 +217,7 @@ spec fn fault(page: Page, runs: Runs, step: StepId, name: Text) -> Reason? {
   if now != seen_at_last_run(page, runs, step, name) { return :changed(name) }
   definer = try now
   if not is_up_to_date(page, runs, definer) { return :waiting(name) }
-  if runs.has_run_since(definer, step) { :newer(name) } else { none }
+  if runs.has_newer_results(definer, step) { :newer(name) } else { none }
 }
 
 // It's the first reason that applies to the step.

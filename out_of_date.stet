@@ -11,16 +11,20 @@ pub type Reason =
   | replaced       // It has been replaced since its last run.
   | changed(Text)  // The name doesn't mean what it did at this step's last run.
   | waiting(Text)  // The step that defines the name is out of date.
-  | newer(Text)    // The step that defines the name has run since this one did.
+  | newer(Text)    // The step that defines the name has had an ordinary run since this one ran.
 
 pub data OutOfDate { step: StepId, reason: Reason }
 
 // Notes that a step has just run, on the latest results of the steps whose definitions it sees.
-pub fn SymbolTable.record_run(edit self, id: StepId) fails Refusal {
+//
+// `same_results` says that every value that the step defines is just what the caller already held
+// for it, so the steps that use them needn't run again on account of this run. Any other run is an
+// ordinary one, and so is a step's first.
+pub fn SymbolTable.record_run(edit self, id: StepId, same_results: Bool = false) fails Refusal {
   claim if (old @page).has(id) { succeeds } else { fails :unknown_step(id) }
   claim if fails { identical(self, old self) }
   claim identical(@page, old @page)
-  claim if succeeds { adds_run(old @runs, @runs, id) }
+  claim if succeeds { adds_run(old @runs, @runs, id, same_results) }
   claim if succeeds {
     every name: Text {
       if is_use(@page, id, name) {
@@ -30,7 +34,11 @@ pub fn SymbolTable.record_run(edit self, id: StepId) fails Refusal {
   }
 
   position = @locate(id)
-  @runs.record(id, @page.rows[position].step.reads.map(name => @lookup(position, name)))
+  @runs.record(
+    id,
+    @page.rows[position].step.reads.map(name => @lookup(position, name)),
+    same_results,
+  )
 }
 
 // The steps that aren't up to date, from the top.
@@ -51,7 +59,7 @@ pub fn SymbolTable.out_of_date(self) -> List<OutOfDate> {
   listed
 }
 
-// The steps to run, from the top, to bring the wanted ones up to date.
+// The steps to run, from the top, to bring the wanted ones up to date, if the runs are ordinary.
 pub fn SymbolTable.plan(self, wanted: [StepId]) -> List<StepId> fails Refusal {
   claim if wanted.first_where(id => not @page.has(id)) is some(unknown) {
     fails :unknown_step(unknown)
@@ -145,7 +153,7 @@ fn SymbolTable.reason(self, position: Size, is_stale: [Bool]) -> Reason? {
     if @lookup(position, name) != source { return :changed(name) }
     definer = source else continue
     if is_stale[@page.position(definer)] { return :waiting(name) }
-    if @runs.has_run_since(definer, row.id) { return :newer(name) }
+    if @runs.has_newer_results(definer, row.id) { return :newer(name) }
   }
 
   none

@@ -5,13 +5,15 @@ import ./page { Page, StepId }
 pub data Run {
   // A later run has a greater time. It means nothing else.
   time: Int,
+  // The time of the run that gave the step's results. Any runs since then gave the same ones.
+  results_time: Int,
   // What each of the step's reads meant, in the order that the step gave them.
   sources: List<StepId?>,
   is_replaced: Bool,
 }
 
 pub type Runs { pub readonly last: Map<StepId, Run>, next_time: Int }
-  claim every _, run in @last { run.time < @next_time }
+  claim every _, run in @last { run.results_time <= run.time < @next_time }
 
 pub fn Runs.new() -> Runs {
   claim result.last.is_empty()
@@ -19,11 +21,19 @@ pub fn Runs.new() -> Runs {
   Runs { last: Map(), next_time: 0 }
 }
 
-pub fn Runs.record(edit self, id: StepId, take sources: List<StepId?>) {
-  claim adds_run(old self, self, id) and @last[id].sources == old sources
+pub fn Runs.record(edit self, id: StepId, take sources: List<StepId?>, same_results: Bool) {
+  claim adds_run(old self, self, id, same_results) and @last[id].sources == old sources
 
   if @next_time == Int.max_value() { @renumber() }
-  @last[id] = Run { time: @next_time, sources, is_replaced: false }
+
+  // A first run has no results to be the same as, and a step that ran before it had none to read.
+  results_time = if same_results and @last.get(id) is some(run) {
+    run.results_time
+  } else {
+    @next_time
+  }
+
+  @last[id] = Run { time: @next_time, results_time, sources, is_replaced: false }
   @next_time += 1
 }
 
@@ -33,9 +43,9 @@ pub fn Runs.mark_replaced(edit self, id: StepId) {
 
 pub fn Runs.forget(edit self, id: StepId) { @last.swap_remove(id) }
 
-// Whether both steps have run, and `id` did so last.
-pub fn Runs.has_run_since(self, id: StepId, other: StepId) -> Bool {
-  @last.get(id) is some(run) and @last.get(other) is some(others) and run.time > others.time
+// Whether both steps have run, and `id` got its results after `other` last ran.
+pub fn Runs.has_newer_results(self, id: StepId, other: StepId) -> Bool {
+  @last.get(id) is some(run) and @last.get(other) is some(others) and run.results_time > others.time
 }
 
 // Starts the times again from 0, in the same order, so that no number of runs can overflow them.
@@ -43,7 +53,9 @@ fn Runs.renumber(edit self) {
   claim @next_time == @last.size
   claim every id: StepId { agree_on(old self, self, id) }
   claim every a: StepId {
-    every b: StepId { @has_run_since(a, b) == (old self).has_run_since(a, b) }
+    every b: StepId {
+      @has_newer_results(a, b) == (old self).has_newer_results(a, b)
+    }
   }
 
   times = @last.map((_, run) => run.time).sorted()
@@ -53,10 +65,14 @@ fn Runs.renumber(edit self) {
 
   for _, edit run in @last {
     invariant every id, now in @last {
-      (old @last).has(id) and (_rest.has(id) or is_rank(times, (old @last)[id].time, now.time))
+      (old @last).has(id)
+        and (_rest.has(id)
+          or (is_rank(times, (old @last)[id].time, now.time)
+            and is_rank(times, (old @last)[id].results_time, now.results_time)))
     }
 
     run.time = count_before(times, run.time)
+    run.results_time = count_before(times, run.results_time)
   }
 
   @next_time = times.size
@@ -80,16 +96,24 @@ pub spec fn Runs.is_current(self, id: StepId) -> Bool {
   @last.get(id) is some(run) and not run.is_replaced
 }
 
-// The step has just run, and so later than any other. The others' records and order are the same.
-pub spec fn adds_run(earlier: Runs, later: Runs, ran: StepId) -> Bool {
+// The step has just run, so no results are newer than its run. Its own are newer than every other
+// step's run, unless they're the same as before. The others' records and order are the same.
+pub spec fn adds_run(earlier: Runs, later: Runs, ran: StepId, same_results: Bool) -> Bool {
   later.is_current(ran)
     and (every id: StepId { id == ran or agree_on(earlier, later, id) })
+    and (every id: StepId { not later.has_newer_results(id, ran) })
     and (every id: StepId {
-      id == ran or later.has_run_since(ran, id) == earlier.last.has(id)
+      id == ran
+        or later.has_newer_results(ran, id)
+          == if same_results and earlier.last.has(ran) {
+            earlier.has_newer_results(ran, id)
+          } else {
+            earlier.last.has(id)
+          }
     })
     and every a: StepId {
       every b: StepId {
-        a == ran or b == ran or later.has_run_since(a, b) == earlier.has_run_since(a, b)
+        a == ran or b == ran or later.has_newer_results(a, b) == earlier.has_newer_results(a, b)
       }
     }
 }
@@ -99,7 +123,7 @@ pub spec fn keeps_other_runs(earlier: Runs, later: Runs, edited: StepId) -> Bool
   every id: StepId { id == edited or later.last.get(id) == earlier.last.get(id) }
 }
 
-// They have the same record of a step, apart from its time.
+// They have the same record of a step, apart from its times.
 pub spec fn agree_on(earlier: Runs, later: Runs, id: StepId) -> Bool {
   was = earlier.last.get(id) else return not later.last.has(id)
   later.last.get(id) is some(now)

@@ -60,9 +60,10 @@ internal proof fn SymbolTable.lists_the_same(self, later: SymbolTable, entry: Ou
   if @page.has(entry.step) { order_is_ignored(@page, later.page, @runs, entry.step) }
 }
 
-// A run brings no other step up to date. If its step was out of date, it makes none out of date.
+// An ordinary run brings no other step up to date. If its step was out of date, it makes none out
+// of date.
 proof fn run_leaves_others(page: Page, earlier: Runs, later: Runs, ran: StepId, step: StepId) {
-  require adds_run(earlier, later, ran) and page.has(step) and step != ran
+  require adds_run(earlier, later, ran, false) and page.has(step) and step != ran
   claim if is_up_to_date(page, later, step) { is_up_to_date(page, earlier, step) }
   claim if is_up_to_date(page, earlier, step) and not is_up_to_date(page, earlier, ran) {
     is_up_to_date(page, later, step)
@@ -90,7 +91,7 @@ internal proof fn SymbolTable.run_refreshes_no_other(
   ran: StepId,
   step: StepId,
 ) {
-  require later.has_page_of(self) and adds_run(@runs, later.runs, ran) and step != ran
+  require later.has_page_of(self) and adds_run(@runs, later.runs, ran, false) and step != ran
   claim if later.is_fresh(step) { @is_fresh(step) }
 
   if @page.has(step) { run_leaves_others(@page, @runs, later.runs, ran, step) }
@@ -98,7 +99,7 @@ internal proof fn SymbolTable.run_refreshes_no_other(
 
 // Running a step that's out of date, on definitions that aren't, changes just that step's state.
 internal proof fn SymbolTable.run_refreshes(self, later: SymbolTable, ran: StepId) {
-  require later.has_page_of(self) and adds_run(@runs, later.runs, ran)
+  require later.has_page_of(self) and adds_run(@runs, later.runs, ran, false)
   require @page.has(ran) and not @is_fresh(ran)
   require every name: Text {
     if is_use(@page, ran, name) {

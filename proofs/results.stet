@@ -60,7 +60,7 @@ internal spec fn SymbolTable.explains(self, notebook: Notebook) -> Bool {
 spec fn is_undisturbed(runs: Runs, step: StepId) -> Bool {
   runs.is_current(step) and every source in runs.last[step].sources {
     if source is some(definer) {
-      runs.last.has(definer) and not runs.has_run_since(definer, step)
+      runs.last.has(definer) and not runs.has_newer_results(definer, step)
     }
   }
 }
@@ -91,7 +91,9 @@ internal proof fn SymbolTable.run_is_explained(
   notebook: Notebook,
   ran: StepId,
 ) {
-  require @explains(notebook) and later.has_page_of(self) and adds_run(@runs, later.runs, ran)
+  require @explains(notebook)
+    and later.has_page_of(self)
+    and adds_run(@runs, later.runs, ran, false)
   require every name: Text {
     if is_use(@page, ran, name) {
       seen_at_last_run(@page, later.runs, ran, name) == seen_by(@page, ran, name)

@@ -15,6 +15,8 @@ fn Notebook.run(edit self, titles: [Text]) {
   for title in titles { @table.record_run(@ids[title]) }
 }
 
+fn Notebook.run_same(edit self, title: Str) { @table.record_run(@ids[title], same_results: true) }
+
 // Replaces a step with the same declarations, as when only its code is edited.
 fn Notebook.rewrite(edit self, title: Str) {
   step = @table.step(@ids[title]) else panic("{title} is on the page")
@@ -206,4 +208,112 @@ test "a refused plan names the first unknown id in the list" {
   for id in [show, plot] { _ = notebook.table.remove(id) }
   expect notebook.plan(["load", "plot", "show"]) fails :unknown_step(plot)
   expect notebook.plan(["show", "plot"]) fails :unknown_step(show)
+}
+
+test "a replaced step that gives the same results leaves nothing to run" {
+  var notebook = finished_analysis()
+  notebook.rewrite("load")
+  expect notebook.listed().map(each => each.0) == from_the_top
+  expect notebook.plan(["show"]) == ["load", "clean", "fit", "score", "show"]
+
+  notebook.run_same("load")
+  expect notebook.listed() == [] and notebook.plan(["show"]) == []
+}
+
+test "a step that gives the same results from new ones spares the steps below it" {
+  var notebook = finished_analysis()
+  notebook.rewrite("load")
+  notebook.run(["load"])
+  expect notebook.listed() == [
+    ("clean", :newer("df")),
+    ("fit", :waiting("df")),
+    ("score", :waiting("model")),
+    ("show", :waiting("acc")),
+    ("plot", :waiting("df")),
+  ]
+
+  notebook.run_same("clean")
+  expect notebook.listed() == []
+}
+
+test "a step that's up to date may give the same results any number of times" {
+  var notebook = finished_analysis()
+  for _ in 0..3 {
+    notebook.run_same("fit")
+    expect notebook.listed() == []
+  }
+
+  notebook.run(["fit"])
+  expect notebook.listed() == [("score", :newer("model")), ("show", :waiting("acc"))]
+}
+
+test "a use is compared with its last run, even if that gave the same results" {
+  var notebook = finished_analysis()
+  notebook.move("plot", 1)
+  expect notebook.listed() == [("plot", :changed("df"))]
+  notebook.run_same("plot")
+  expect notebook.listed() == []
+  notebook.move("plot", 5)
+  expect notebook.listed() == [("plot", :changed("df"))]
+}
+
+test "a removed step's run with the same results is refused" {
+  var notebook = finished_analysis()
+  show = notebook.ids["show"]
+  _ = notebook.table.remove(show)
+  expect notebook.run_same("show") fails :unknown_step(show)
+  expect notebook.listed() == []
+}
+
+test "a copy keeps its own record of runs with the same results" {
+  var notebook = finished_analysis()
+  notebook.rewrite("fit")
+  other = copy notebook
+  notebook.run_same("fit")
+  expect notebook.listed() == []
+  expect other.listed()
+    == [("fit", :replaced), ("score", :waiting("model")), ("show", :waiting("acc"))]
+}
+
+test "the same results don't hide an ordinary run that a reader has missed" {
+  var notebook = finished_analysis()
+  notebook.run(["clean", "plot"])
+  notebook.run_same("clean")
+  expect notebook.listed()
+    == [("fit", :newer("df")), ("score", :waiting("model")), ("show", :waiting("acc"))]
+
+  // The score reads both, and has still not seen the new df.
+  notebook.run_same("fit")
+  expect notebook.listed() == [("score", :newer("df")), ("show", :waiting("acc"))]
+}
+
+test "the same results from stale ones don't bring a step up to date" {
+  var notebook = finished_analysis()
+  notebook.rewrite("fit")
+  notebook.run_same("score")
+  expect notebook.listed()
+    == [("fit", :replaced), ("score", :waiting("model")), ("show", :waiting("acc"))]
+
+  notebook.run(["fit"])
+  expect notebook.listed() == [("score", :newer("model")), ("show", :waiting("acc"))]
+}
+
+test "the same results don't spare the readers of a name that's no longer defined" {
+  var notebook = finished_analysis()
+  _ = notebook.table.replace(notebook.ids["score"], Step(reads: ["model", "df"]))
+  notebook.run_same("score")
+  expect notebook.listed() == [("show", :changed("acc"))]
+}
+
+test "a first run is an ordinary one, since a reader that ran before it had nothing to read" {
+  var notebook = analysis()
+  notebook.run(["load", "clean", "fit", "show", "plot"])
+  notebook.run_same("score")
+  expect notebook.listed() == [("show", :newer("acc"))]
+}
+
+test "first runs from the top leave nothing to run, even if they're said to be the same" {
+  var notebook = analysis()
+  for title in from_the_top { notebook.run_same(title) }
+  expect notebook.listed() == []
 }
