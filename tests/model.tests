@@ -96,9 +96,10 @@ fn is_safe(lines: [Line], from: Int, to: Int) -> Bool {
 }
 
 // The model keeps every run and every replacement, in the order that they happened.
-pub type Event = ran(StepId, List<Binding>) | replaced(StepId)
+pub type Event = ran(StepId, List<Binding>, Kind) | replaced(StepId)
+pub type Kind = ordinary | same
 
-pub fn run_of(lines: [Line], id: StepId) -> Event { :ran(id, uses_by(lines, id)) }
+pub fn run_of(lines: [Line], id: StepId, kind: Kind) -> Event { :ran(id, uses_by(lines, id), kind) }
 
 pub fn uses_by(lines: [Line], id: StepId) -> List<Binding> {
   bindings(lines).filter(each => each.step == id)
@@ -120,18 +121,23 @@ fn reason_for(lines: [Line], history: [Event], above: [OutOfDate], id: StepId) -
   since = history[last + 1..]
   if since.has(:replaced(id)) { return :replaced }
 
-  :ran(_, then) = history[last] else panic("it's a run")
+  :ran(_, then, _) = history[last] else panic("it's a run")
   for use in uses_by(lines, id) {
     if not then.has(use) { return :changed(use.name) }
     definer = use.definition else continue
     if above.any(each => each.step == definer) { return :waiting(use.name) }
-    if since.any(event => is_run_of(event, definer)) { return :newer(use.name) }
+    if since.any(event => event is :ran(step, _, :ordinary) and step == definer) {
+      return :newer(use.name)
+    }
+
+    // The step ran before there were any results to read.
+    if not history[..last].any(event => is_run_of(event, definer)) { return :newer(use.name) }
   }
 
   none
 }
 
-fn is_run_of(event: Event, id: StepId) -> Bool { event is :ran(step, _) and step == id }
+fn is_run_of(event: Event, id: StepId) -> Bool { event is :ran(step, _, _) and step == id }
 
 pub fn plan(lines: [Line], history: [Event], wanted: [StepId]) -> List<StepId> {
   var needed = copy wanted, done = 0

@@ -10,15 +10,22 @@ import ./model { Event }
 type Picks = List<u8> where it.size <= 3
 type Action = change(Edit) | run(u8) | run_plan(Picks) | run_all
 
-// What a step's result depends on. Two results are the same just when these are.
+// An Action's runs are all ordinary. These others say so when they give the same results.
+type AnyAction = plain(Action) | compare(u8) | compare_plan(Picks)
+
+// What a step's result depends on.
 type Computation { step: StepId, rewrites: Int, inputs: List<Int?> }
+
+// `computation` is a position in the session's `computed`, so no other computation has it.
+type Result { computation: Int, values: Map<Text, Int> }
 
 type Session {
   pair: Pair = Pair {},
   history: List<Event> = [],
-  // A result is the position of its computation in `computed`.
-  results: Map<StepId, Int> = Map(),
+  results: Map<StepId, Result> = Map(),
   computed: Set<Computation> = Set(),
+  // Whether each value is just one bit, so that different computations often give the same one.
+  is_coarse: Bool = false,
 }
 
 fn Session.apply(edit self, action: Action) {
@@ -33,6 +40,18 @@ fn Session.apply(edit self, action: Action) {
   }
 }
 
+fn Session.apply_any(edit self, action: AnyAction) {
+  match action {
+    :plain(plain) => @apply(plain)
+    :compare(pick) => @run_and_compare(@picked([pick]))
+    :compare_plan(picks) => {
+      (wanted, stale) = (@picked(picks), stale_steps(@pair.table))
+      @run_and_compare(@pair.table.plan(wanted))
+      expect stale_steps(@pair.table).all(id => stale.has(id) and not wanted.has(id))
+    }
+  }
+}
+
 fn Session.picked(self, picks: [u8]) -> List<StepId> {
   ids = @pair.table.ids()
   if ids.is_empty() { [] } else { picks.map(pick => ids[Int(pick) % ids.size]) }
@@ -41,22 +60,53 @@ fn Session.picked(self, picks: [u8]) -> List<StepId> {
 fn Session.run(edit self, ids: [StepId]) {
   for id in ids {
     @results[id] = @compute(id, @results)
-    @history.push(model.run_of(@pair.lines, id))
+    @history.push(model.run_of(@pair.lines, id, :ordinary))
     @pair.table.record_run(id)
   }
 }
 
-// A definition that has no result yet reads as -1, and an undefined name as none.
-fn Session.compute(edit self, id: StepId, results: Map<StepId, Int>) -> Int {
+// This caller is careless about a first run, and calls it the same since no old value differs.
+fn Session.run_and_compare(edit self, ids: [StepId]) {
+  for id in ids {
+    result = @compute(id, @results)
+    if @results.get(id) is some(held)
+        and result.values.any((name, value) => held.values.get(name) != value) {
+      @run([id])
+    } else {
+      @results[id] = result
+      @record_same(id)
+    }
+  }
+}
+
+// A run with the same results makes nothing out of date.
+fn Session.record_same(edit self, id: StepId) {
+  stale = stale_steps(@pair.table)
+  @history.push(model.run_of(@pair.lines, id, :same))
+  @pair.table.record_run(id, same_results: true)
+  expect stale_steps(@pair.table).all(each => stale.has(each))
+}
+
+// A definition that has no value yet reads as -1, and an undefined name as none.
+fn Session.compute(edit self, id: StepId, results: Map<StepId, Result>) -> Result {
   uses = model.uses_by(@pair.lines, id)
   computation = Computation {
     step: id,
     rewrites: @history.count(event => event == :replaced(id)),
-    inputs: uses.map(use => use.definition.map(definer => results.get(definer) else -1)),
+    inputs: uses.map(
+      use => use.definition.map(definer => results.get(definer)?.values.get(use.name) else -1)
+    ),
   }
 
   @computed.add(computation)
-  @computed.position(computation) else panic("it was just added")
+  number = @computed.position(computation) else panic("it was just added")
+  line = @pair.lines.first_where(line => line.id == id) else panic("{id} is on the page")
+  var rng = random.new(number), values = Map<Text, Int>()
+  for name in line.defines {
+    values[name] = if @is_coarse { rng.below(2) } else { number }
+  }
+
+  Result { computation: number, values }
 }
 
 fn stale_steps(table: SymbolTable) -> List<StepId> { table.out_of_date().map(each => each.step) }
@@ -76,7 +126,7 @@ fn Session.check(edit self, picks: [u8]) {
 // A step that's up to date has the result that running the whole page would give it.
 fn Session.check_results(edit self) {
   stale = stale_steps(@pair.table)
-  var from_the_top = Map<StepId, Int>()
+  var from_the_top = Map<StepId, Result>()
   for id in @pair.table.ids() {
     from_the_top[id] = @compute(id, from_the_top)
     expect stale.has(id) or @results.get(id) == from_the_top[id]
@@ -112,6 +162,7 @@ fn Session.try_mistakes(edit self) {
   @pair.try_mistakes()
   for at, gone in @pair.removed {
     expect @pair.table.record_run(gone) fails :unknown_step(gone)
+    expect @pair.table.record_run(gone, same_results: true) fails :unknown_step(gone)
     expect @pair.table.plan(@pair.table.ids() + @pair.removed[at..]) fails :unknown_step(gone)
   }
 }
@@ -152,6 +203,66 @@ test "what's out of date agrees with the model over a long session" {
     session.check([pick, target])
     if count % 20 == 0 { session.check_safe_moves() }
   }
+}
+
+type AnyActions = List<AnyAction> where it.size <= 40
+
+test "runs that compare their results agree with the model" (actions: AnyActions, picks: Picks) {
+  set_time_limit(120s)
+  var session = Session { is_coarse: true }
+  for action in actions {
+    session.apply_any(action)
+    session.try_mistakes()
+    session.check(picks)
+  }
+
+  session.check_safe_moves()
+  session.pair.compare()
+}
+
+// The page stays short, so that each step runs often, and under many declarations.
+test "runs that compare their results agree with the model over a long session" {
+  set_time_limit(120s)
+  var rng = random.new(each(1..=10)), session = Session { is_coarse: true }
+  for count in 1..=400 {
+    shape = Shape { reads: few(edit rng), defines: few(edit rng), erases: [] }
+    (pick, target) = (u8(rng.below(256)), u8(rng.below(256)))
+    session.apply_any(match rng.below(10) {
+      0 if session.pair.lines.size < 8 => :plain(:change(:insert(pick, shape)))
+      0 => :plain(:change(:remove(pick)))
+      1 => :plain(:change(:replace(pick, shape)))
+      2 => :plain(:change(:move(pick, target)))
+      3 | 4 => :plain(:run(pick))
+      5..=7 => :compare(pick)
+      else => :compare_plan([pick, target])
+    })
+
+    session.check([pick, target])
+    if count % 20 == 0 { session.check_safe_moves() }
+  }
+}
+
+// Tries every way to go on for `count` more runs and replacements. Any run may be called the same.
+fn Session.check_every_order(self, link: Shape, count: Int) {
+  expect @pair.table.out_of_date() == model.out_of_date(@pair.lines, @history)
+  if count == 0 { return }
+
+  for position, id in @pair.table.ids() {
+    var ordinary = copy self, same = copy self, replaced = copy self
+    ordinary.run([id])
+    same.record_same(id)
+    replaced.apply(:change(:replace(u8(position), link)))
+    for later in [ordinary, same, replaced] { later.check_every_order(link, count - 1) }
+  }
+}
+
+test "every order of five runs and replacements on a chain of three agrees with the model" {
+  set_time_limit(120s)
+  link = Shape { reads: [:a], defines: [:a], erases: [] }
+  var session = Session {}
+  for _ in 0..3 { session.apply(:change(:append(link))) }
+  if each(false, true) { session.apply(:run_all) }
+  session.check_every_order(link, 5)
 }
 
 // Every action on a page of three steps that's about one name.
