@@ -78,6 +78,7 @@ fn wide_step() {
   timed("run and plan a step that reads {size} names", () => {
     table.record_run(load)
     table.record_run(reader)
+    table.record_run(load, same_results: true)
     table.plan([reader]).is_empty()
   })
 
@@ -102,6 +103,17 @@ fn rerun(label: Str, step_at: fn(Int) -> Step) {
   timed("  list every step", () => table.out_of_date().map(each => each.step) == ids)
   timed("  plan for the last step", () => table.plan([ids[size - 1]]) == ids)
   timed("  plan for every step", () => table.plan(ids.reversed()) == ids)
+  timed("  record the first step's same results, and list nothing", () => {
+    table.record_run(ids[0], same_results: true)
+    table.out_of_date().is_empty()
+  })
+
+  timed("  record every step's same results", () => {
+    for id in ids { table.record_run(id, same_results: true) }
+    true
+  })
+
+  timed("  list nothing again", () => table.out_of_date().is_empty())
 }
 
 // The step defines a name of its own, and reads those of the `count` steps above it.

@@ -130,12 +130,29 @@ test "recording runs, listing and planning take linear time where uses fork and 
   })
 }
 
+test "recording runs with the same results takes linear time" {
+  set_time_limit(120s)
+  size = 100_000
+  expect within_limit(a_few_searches * size, () => {
+    var table = chain(size)
+    ids = table.ids()
+    for id in ids { table.record_run(id) }
+    _ = table.replace(ids[0], Step(defines: ["0"]))
+    table.record_run(ids[0], same_results: true)
+    if not table.out_of_date().is_empty() { return false }
+
+    for id in ids { table.record_run(id, same_results: true) }
+    table.out_of_date().is_empty()
+  })
+}
+
 test "a million runs fit in less than a byte each" {
   set_time_limit(120s)
+  same_results = each(false, true)
   expect tasks.isolated(limits: tasks.Limits { memory: 500_000 }, () => {
     var table = chain(10)
     for _ in 0..100_000 {
-      for id in table.ids() { table.record_run(id) }
+      for id in table.ids() { table.record_run(id, same_results) }
     }
 
     table.out_of_date().is_empty()
