@@ -76,6 +76,13 @@ fn Runs.renumber(edit self) {
   }
 
   @next_time = times.size
+  prove every a, was in old @last {
+    every b, other in old @last {
+      (@last[a].results_time > @last[b].time) == (was.results_time > other.time)
+    }
+  } by {
+    ranks_keep_order(times, was.results_time, @last[a].results_time, other.time, @last[b].time)
+  }
 }
 
 fn count_before(times: [Int], time: Int) -> Size {
@@ -87,6 +94,17 @@ fn count_before(times: [Int], time: Int) -> Size {
 
 spec fn is_rank(times: [Int], time: Int, rank: Int) -> Bool {
   0 <= rank <= times.size and every i, other in times { (i < rank) == (other < time) }
+}
+
+// Only the second time has to be in the list. The run that gave a step's results may be long gone.
+proof fn ranks_keep_order(times: [Int], a: Int, a_rank: Int, b: Int, b_rank: Int) {
+  require times.is_sorted()
+    and is_rank(times, a, a_rank)
+    and is_rank(times, b, b_rank)
+    and times.has(b)
+  claim (a_rank > b_rank) == (a > b)
+
+  prove b_rank < times.size and times[b_rank] >= b
 }
 
 // The claims are written in terms of these definitions, which are never compiled.

@@ -127,6 +127,7 @@ internal proof fn SymbolTable.edit_is_explained(
     if later.runs.last.get(step) is some(run) {
       @runs.last.get(step) is some(was)
         and was.time == run.time
+        and was.results_time == run.results_time
         and (run.is_replaced
           or (run == was and after.versions.get(step) == notebook.versions.get(step)))
     }
