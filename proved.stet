@@ -258,10 +258,12 @@ pub fn plan_needs_each_step(
   proof_only(any id in wanted { is_listed(table, id) })
 }
 
-pub type Action = change(Edit) | run(StepId)
+// A run's Bool is its `same_results`.
+pub type Action = change(Edit) | run(StepId, Bool)
 
 // After any edits and runs, a step that isn't listed has the result that running the whole page
-// from the top would give it, however results follow from a step's code and what it reads.
+// from the top would give it, however results follow from a step's code and what it reads. The
+// caller only has to be truthful about which runs gave the same results.
 pub fn up_to_date_results_are_right(
   behavior: ProofOnly<SpecMap<Computation, Int>>,
   actions: [Action],
@@ -271,8 +273,9 @@ pub fn up_to_date_results_are_right(
 
   var table = SymbolTable()
   spec var notebook = Notebook { behavior, versions: SpecMap(), results: SpecMap() }
+  spec var is_truthful = true
   for at, action in actions {
-    invariant table.explains(notebook)
+    invariant if is_truthful { table.explains(notebook) }
 
     spec before = table
     spec kept = notebook
@@ -283,19 +286,21 @@ pub fn up_to_date_results_are_right(
           spec notebook = Notebook { ..notebook, versions: notebook.versions.with_entry(step, at) }
         }
 
-        proof before.edit_is_explained(table, kept, notebook)
+        proof if is_truthful { before.edit_is_explained(table, kept, notebook) }
       }
-      :run(step) => {
-        table.record_run(step) catch _ { continue }
+      :run(step, same_results) => {
+        table.record_run(step, same_results) catch _ { continue }
+        spec is_truthful = is_truthful and not (same_results and before.would_differ(kept, step))
         spec notebook = before.execute(notebook, step)
-        proof before.run_is_explained(table, kept, step)
+        proof if is_truthful { before.run_is_explained(table, kept, step, same_results) }
       }
     }
   }
 
-  proof table.fresh_results_are_right(notebook, table.size())
+  proof if is_truthful { table.fresh_results_are_right(notebook, table.size()) }
   proof_only(
-    not table.ids().has(id)
+    not is_truthful
+      or not table.ids().has(id)
       or is_listed(table, id)
       or notebook.results.get(id) == table.execute_all(notebook, table.size()).results.get(id)
   )

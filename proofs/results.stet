@@ -23,6 +23,11 @@ internal spec fn SymbolTable.execute(self, notebook: Notebook, step: StepId) -> 
   }
 }
 
+// Running the step would give a result other than the one that the caller holds for it.
+internal spec fn SymbolTable.would_differ(self, notebook: Notebook, step: StepId) -> Bool {
+  notebook.results.get(step) is some(held) and @execute(notebook, step).results.get(step) != held
+}
+
 // The caller forgets every result, and runs the steps above `end` from the top.
 internal spec fn SymbolTable.execute_all(self, notebook: Notebook, end: Int) -> Notebook {
   claim identical(result.behavior, notebook.behavior)
@@ -48,9 +53,10 @@ spec fn input_from(notebook: Notebook, source: StepId?) -> Input {
   if notebook.results.get(definer) is some(result) { :value(result) } else { :missing }
 }
 
-// Until a step is replaced or one of its sources runs again, its result follows from theirs.
+// Each step that has run has a result. Until it's replaced or one of its sources has newer results,
+// that follows from theirs.
 internal spec fn SymbolTable.explains(self, notebook: Notebook) -> Bool {
-  every step: StepId {
+  (every step, _ in @runs.last { notebook.results.has(step) }) and every step: StepId {
     if is_undisturbed(@runs, step) {
       notebook.results.get(step) == result_of(notebook, step, @runs.last[step].sources)
     }
@@ -90,10 +96,11 @@ internal proof fn SymbolTable.run_is_explained(
   later: SymbolTable,
   notebook: Notebook,
   ran: StepId,
+  same_results: Bool,
 ) {
-  require @explains(notebook)
-    and later.has_page_of(self)
-    and adds_run(@runs, later.runs, ran, false)
+  require @explains(notebook) and later.has_page_of(self)
+  require adds_run(@runs, later.runs, ran, same_results)
+  require not (same_results and @would_differ(notebook, ran))
   require every name: Text {
     if is_use(@page, ran, name) {
       seen_at_last_run(@page, later.runs, ran, name) == seen_by(@page, ran, name)
