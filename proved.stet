@@ -210,8 +210,19 @@ fn is_listed(table: SymbolTable, id: StepId) -> Bool {
   table.out_of_date().any(entry => entry.step == id)
 }
 
-// Running a plan in order brings every wanted step up to date, and makes no other out of date.
-pub fn plan_is_enough(earlier: SymbolTable, wanted: [StepId], id: StepId) -> Bool {
+// A run with the same results never makes an up-to-date step out of date.
+pub fn same_results_do_no_harm(earlier: SymbolTable, ran: StepId, id: StepId) -> Bool {
+  claim succeeds and result
+
+  var table = copy earlier
+  table.record_run(ran, same_results: true) catch _ { return earlier.position_of(ran) is none }
+  proof if earlier.is_fresh(id) { earlier.same_results_spare(table, ran, id) }
+  is_listed(earlier, id) or not is_listed(table, id)
+}
+
+// Running a plan in order brings every wanted step up to date, and makes no other out of date,
+// whichever of its steps give the `same` results.
+pub fn plan_is_enough(earlier: SymbolTable, wanted: [StepId], same: [StepId], id: StepId) -> Bool {
   claim succeeds and result
 
   plan = earlier.plan(wanted) catch _ {
@@ -220,19 +231,24 @@ pub fn plan_is_enough(earlier: SymbolTable, wanted: [StepId], id: StepId) -> Boo
 
   var table = copy earlier
   for at, step in plan {
+    invariant table.has_page_of(earlier)
     invariant every other: StepId {
-      table.is_fresh(other) == (earlier.is_fresh(other) or plan[..at].has(other))
+      if earlier.is_settled(plan[..at], other) { table.is_fresh(other) }
     }
 
     spec before = table
-    table.record_run(step)
-    proof before.run_refreshes(table, step)
+    table.record_run(step, same_results: same.has(step))
+    prove every other: StepId {
+      if other == step or earlier.is_settled(plan[..at], other) { table.is_fresh(other) }
+    } by {
+      earlier.run_settles(plan[..at], before, table, step, same.has(step), other)
+    }
   }
 
   not is_listed(table, id) or (is_listed(earlier, id) and not wanted.has(id))
 }
 
-// None of a plan's steps could be left out, whatever else is run and in whatever order.
+// None of a plan's steps could be left out, whatever other ordinary runs there are, in any order.
 pub fn plan_needs_each_step(
   earlier: SymbolTable,
   wanted: [StepId],
@@ -246,7 +262,7 @@ pub fn plan_needs_each_step(
 
   var table = copy earlier
   for step in runs {
-    // Only its own run can bring a step up to date.
+    // Of ordinary runs, only its own can bring a step up to date.
     invariant table.has_page_of(earlier) and not table.is_fresh(left_out)
 
     spec before = table

@@ -60,24 +60,16 @@ internal proof fn SymbolTable.lists_the_same(self, later: SymbolTable, entry: Ou
   if @page.has(entry.step) { order_is_ignored(@page, later.page, @runs, entry.step) }
 }
 
-// An ordinary run brings no other step up to date. If its step was out of date, it makes none out
-// of date.
+// An ordinary run brings no other step up to date.
 proof fn run_leaves_others(page: Page, earlier: Runs, later: Runs, ran: StepId, step: StepId) {
   require adds_run(earlier, later, ran, false) and page.has(step) and step != ran
   claim if is_up_to_date(page, later, step) { is_up_to_date(page, earlier, step) }
-  claim if is_up_to_date(page, earlier, step) and not is_up_to_date(page, earlier, ran) {
-    is_up_to_date(page, later, step)
-  }
-
   decreases page.position(step)
 
   prove every name in page.rows[page.position(step)].step.reads {
-    (fault(page, later, step, name) is not none
-        or not earlier.is_current(step)
-        or fault(page, earlier, step, name) is none)
-      and (fault(page, earlier, step, name) is not none
-        or is_up_to_date(page, earlier, ran)
-        or fault(page, later, step, name) is none)
+    fault(page, later, step, name) is not none
+      or not earlier.is_current(step)
+      or fault(page, earlier, step, name) is none
   } by {
     if seen_by(page, step, name) is some(definer) and definer != ran {
       run_leaves_others(page, earlier, later, ran, definer)
@@ -97,29 +89,76 @@ internal proof fn SymbolTable.run_refreshes_no_other(
   if @page.has(step) { run_leaves_others(@page, @runs, later.runs, ran, step) }
 }
 
-// Running a step that's out of date, on definitions that aren't, changes just that step's state.
-internal proof fn SymbolTable.run_refreshes(self, later: SymbolTable, ran: StepId) {
-  require later.has_page_of(self) and adds_run(@runs, later.runs, ran, false)
-  require @page.has(ran) and not @is_fresh(ran)
-  require every name: Text {
-    if is_use(@page, ran, name) {
-      seen_at_last_run(@page, later.runs, ran, name) == seen_by(@page, ran, name)
+// A step that's up to date stays so after any run with the same results.
+internal proof fn SymbolTable.same_results_spare(
+  self,
+  later: SymbolTable,
+  ran: StepId,
+  step: StepId,
+) {
+  require later.has_page_of(self) and adds_run(@runs, later.runs, ran, true)
+  require later.has_seen_its_sources(ran) and @is_fresh(step)
+  claim later.is_fresh(step)
+  decreases @page.position(step)
+
+  prove every name in @page.rows[@page.position(step)].step.reads {
+    fault(@page, later.runs, step, name) is none
+  } by {
+    if seen_by(@page, step, name) is some(definer) { @same_results_spare(later, ran, definer) }
+  }
+}
+
+// Each of the step's uses means what it did at its last run.
+spec fn SymbolTable.has_seen_its_sources(self, step: StepId) -> Bool {
+  every name: Text {
+    if is_use(@page, step, name) {
+      seen_at_last_run(@page, @runs, step, name) == seen_by(@page, step, name)
+    }
+  }
+}
+
+// The step was up to date before the plan began, or is in the part of the plan that's done.
+internal spec fn SymbolTable.is_settled(self, done: [StepId], step: StepId) -> Bool {
+  @is_fresh(step) or done.has(step)
+}
+
+// A plan's next run, of either kind, adds its step to those that are settled, and takes none away.
+internal proof fn SymbolTable.run_settles(
+  self,
+  done: [StepId],
+  before: SymbolTable,
+  after: SymbolTable,
+  ran: StepId,
+  same_results: Bool,
+  step: StepId,
+) {
+  require before.has_page_of(self) and after.has_page_of(self)
+  require adds_run(before.runs, after.runs, ran, same_results) and after.has_seen_its_sources(ran)
+  require @page.has(ran) and not @is_settled(done, ran)
+  require every other: StepId {
+    if @is_settled(done, other) { before.is_fresh(other) }
+  }
+
+  require every user: StepId {
+    every definer: StepId {
+      if (user == ran or done.has(user)) and uses_directly(@page, user, definer) {
+        @is_settled(done, definer)
+      }
     }
   }
 
-  require every definer: StepId {
-    if uses_directly(@page, ran, definer) { @is_fresh(definer) }
-  }
+  require step == ran or @is_settled(done, step)
+  claim after.is_fresh(step)
+  decreases @page.position(step)
 
-  claim every step: StepId { later.is_fresh(step) == (@is_fresh(step) or step == ran) }
-
-  prove every step: StepId {
-    if step != ran and @page.has(step) { later.is_fresh(step) == @is_fresh(step) }
+  prove every name in @page.rows[@page.position(step)].step.reads {
+    fault(@page, after.runs, step, name) is none
   } by {
-    run_leaves_others(@page, @runs, later.runs, ran, step)
+    if seen_by(@page, step, name) is some(definer) {
+      prove uses_directly(@page, step, definer)
+      @run_settles(done, before, after, ran, same_results, definer)
+    }
   }
-
-  prove later.is_fresh(ran)
 }
 
 // While a needed step is out of date, so is a wanted one.

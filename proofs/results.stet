@@ -101,12 +101,7 @@ internal proof fn SymbolTable.run_is_explained(
   require @explains(notebook) and later.has_page_of(self)
   require adds_run(@runs, later.runs, ran, same_results)
   require not (same_results and @would_differ(notebook, ran))
-  require every name: Text {
-    if is_use(@page, ran, name) {
-      seen_at_last_run(@page, later.runs, ran, name) == seen_by(@page, ran, name)
-    }
-  }
-
+  require later.has_seen_its_sources(ran)
   claim later.explains(@execute(notebook, ran))
 
   after = @execute(notebook, ran)
