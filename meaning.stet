@@ -276,6 +276,10 @@ internal spec fn SymbolTable.is_fresh(self, step: StepId) -> Bool {
   is_up_to_date(@page, @runs, step)
 }
 
+internal spec fn SymbolTable.is_newer(self, definer: StepId, user: StepId) -> Bool {
+  @runs.has_newer_results(definer, user)
+}
+
 internal spec fn SymbolTable.has_page_of(self, other: SymbolTable) -> Bool {
   identical(@page, other.page)
 }

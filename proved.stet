@@ -1,7 +1,7 @@
 // Laws about several calls, stated as a user of the package would see them. Each is a function that
 // makes those calls. This file has no "pub module" line, so users can't import it.
 
-import ./symbols { Change, Computation, Notebook, OutOfDate, Step, StepId, SymbolTable }
+import ./symbols { Change, Computation, History, Notebook, OutOfDate, Step, StepId, SymbolTable }
 
 // SPEC.md's first rule: a step sees a definition just when that's above it, and no step in between
 // has redefined or erased the name.
@@ -319,5 +319,42 @@ pub fn up_to_date_results_are_right(
       or not table.ids().has(id)
       or is_listed(table, id)
       or notebook.results.get(id) == table.execute_all(notebook, table.size()).results.get(id)
+  )
+}
+
+// After any edits and runs, a step's definitions are newer to another step just when it has had an
+// ordinary run since the other last ran. If all the runs were ordinary, that's any run.
+pub fn newer_means_an_ordinary_run_since(
+  actions: [Action],
+  definer: StepId,
+  user: StepId,
+) -> ProofOnly<Bool> {
+  claim result
+
+  var table = SymbolTable()
+  spec var history = History { last_run: SpecMap(), last_ordinary: SpecMap() }
+  for at, action in actions {
+    invariant table.follows(history, at)
+    invariant actions[..at].any(each => each is :run(_, true))
+      or history.last_ordinary.get(definer) == history.last_run.get(definer)
+
+    match action {
+      :change(change) => {
+        _ = apply(edit table, change) catch _ { continue }
+        if change is :remove(step) {
+          spec history = history.without(step)
+        }
+      }
+      :run(step, same_results) => {
+        table.record_run(step, same_results) catch _ { continue }
+        spec history = history.after_run(step, same_results, at)
+      }
+    }
+  }
+
+  proof_only(
+    table.is_newer(definer, user) == history.has_ordinary_run_since(definer, user)
+      and (actions.any(each => each is :run(_, true))
+        or table.is_newer(definer, user) == history.has_run_since(definer, user))
   )
 }

@@ -9,7 +9,7 @@ must not panic
 must terminate
 
 part edits, safe_range, out_of_date, meaning
-part proofs/lemmas, proofs/edits, proofs/moves, proofs/out_of_date, proofs/results
+part proofs/lemmas, proofs/edits, proofs/moves, proofs/out_of_date, proofs/results, proofs/history
 
 import ./index { Index }
 import ./page as pages { Page, differ_only_in }
