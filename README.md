@@ -70,9 +70,10 @@ The table runs nothing itself. You keep each step's results, and tell the table 
 
 | Call | What it does |
 |-|-|
-| `record_run(id)` | Notes that a step has just run. Steps may run in any order and any number of times, even when what they read is stale. |
+| `record_run(id)` | Notes that a step has just run. Steps may run in any order and any number of times, even when what they read is stale. This is an *ordinary* run. |
+| `record_run(id, same_results: true)` | Notes a run that gave [the same results](#when-the-results-come-out-the-same) as you already held. |
 | `out_of_date()` | Returns the steps that aren't up to date, from the top. Each is an `OutOfDate`, with the `step` and one `reason`. |
-| `plan(wanted)` | Returns the steps to run, from the top, to bring a list of steps up to date. They're the out-of-date ones among those and the steps whose definitions they use, directly or through other steps. The list's order and repeats don't matter. |
+| `plan(wanted)` | Returns the steps to run, from the top, to bring a list of steps up to date. They're the out-of-date ones among those and the steps whose definitions they use, directly or through other steps. The list's order and repeats don't matter. It assumes that its runs will be ordinary. |
 
 `record_run` and `plan` fail with `:unknown_step` for the first id that isn't in the table, and change nothing.
 
@@ -136,25 +137,54 @@ A step is up to date just when none of these reasons applies. `:never_run` comes
 | `:replaced` | It has been replaced since its last run, even with the same declarations. |
 | `:changed(name)` | The use means a different definition than at the step's last run, or has become defined or undefined. Only then and now are compared, whatever happened between. |
 | `:waiting(name)` | The step that defines the name is out of date. |
-| `:newer(name)` | The step that defines the name has run since this step's last run. |
+| `:newer(name)` | The step that defines the name has had an ordinary run since this step's last run of either kind. |
 
 A use that was undefined at the run and is undefined now, such as a built-in, isn't at fault. Defining or erasing a name doesn't make a step depend on that name's earlier definitions.
 
 A step that's up to date has the result that running the whole page from the top would give it, as long as you keep to these:
 - Give a step the latest results of the steps that `resolve` names. One shared set of variables won't do, since a step further down may have overwritten a name.
 - Record each run whose results you keep, before any other edit or run.
+- Say that a run gave the same results only if it did.
 - Replace a step whenever its code changes, or anything else that it depends on and doesn't declare, such as a file that it loads.
 - A copy of a table starts with the same record of runs, and keeps its own from then on. So if you undo by going back to a copy, go back to the results that you had then too.
+
+### When the results come out the same
+If every value that a step defines is just what you held for that step before the run, record the run with `same_results: true`. For the step itself, that counts as any run does. But the steps that use its definitions don't have to run again on account of it, and nor do those that use theirs.
+
+```stet
+import local/symbols { Step, SymbolTable }
+
+fn main() {
+  var table = SymbolTable()
+  load = table.append(Step(defines: ["df"]))
+  fit = table.append(Step(reads: ["df"], defines: ["model"]))
+  for id in table.plan([fit]) { table.record_run(id) }
+  held = [1, 2, 3]
+
+  // A comment in load is fixed.
+  _ = table.replace(load, Step(defines: ["df"]))
+  Console.print("{table.plan([fit]).size}")  // 2, for load and fit
+
+  loaded = [1, 2, 3]
+  table.record_run(load, same_results: loaded == held)
+  Console.print("{table.plan([fit]).size}")  // 0
+}
+```
+
+- Ask for the plan again afterward, since it may be shorter. Carrying on with the old one is safe, but may run steps for nothing.
+- It doesn't undo an ordinary run before it. A step that hasn't run since that one still has to.
+- A step's first run counts as an ordinary one whatever you say, since a step that ran before it had nothing of its to read.
+- Otherwise the table takes your word, and a wrong word leaves stale steps off the list. Compare with the latest values that you held, and not with older ones. If the step defines a name that it didn't at its last run, record an ordinary run.
 
 ## Cost
 `resolve` is a hash lookup and a binary search. `safe_range` takes a few of those for each of the step's names, however wide the range is. The exception is a step that erases a name, which searches again wherever an unused definition of that name lies between two undefined uses. `visible_at` and `visible_at_end` look at every name that the page defines or erases, however few are visible, which took 10 ms for 100,000 names. Asking either slow question of every step on such a page can take minutes.
 
 An edit renumbers the steps that it shifts, and looks again at the uses that the edited step reaches. On a page of 100,000 steps, an edit took about 30 to 40 microseconds, and one that changed 100,000 uses took 12 ms (test/large_page.stet). A removed step's id keeps 8 bytes for the life of the table.
 
-`record_run` resolves each of the step's reads, and keeps only its last run. `out_of_date` and `plan` look at the whole page, however short their answer is, so ask for one plan of all the steps that you want, and not one for each. On 100,000 steps that each read the two above, recording every run took 20 ms, a listing 15 ms and a plan 40 ms.
+`record_run` resolves each of the step's reads, and keeps only its last run. `out_of_date` and `plan` look at the whole page, however short their answer is, so ask for one plan of all the steps that you want, and not one for each. On 100,000 steps that each read the two above, recording every run took 20 ms, with or without the same results, a listing 15 ms and a plan 20 to 40 ms. So asking again after each of thousands of runs with the same results can take minutes on such a page. Ask before the steps that are slow to run.
 
 ## What's proved
-These hold for every page and every sequence of edits and runs. meaning.stet defines their terms, with runs.stet and proofs/results.stet, and proved.stet states the main ones again using only the public calls.
+These hold for every page and every sequence of edits and runs. meaning.stet defines their terms, with runs.stet, proofs/results.stet and proofs/history.stet, and proved.stet states the main ones again using only the public calls.
 - A use resolves to the nearest earlier definition whose name hasn't been erased since, and never to its own step's.
 - `visible_at`, `visible_at_end`, `definitions_of`, `uses_of`, `unused_definitions` and `undefined_uses` list all that they should and nothing else, once each, in the order given above.
 - Each edit reports exactly the uses whose definition changed, once each, in page order and then by name, with the `before` and `after` that `resolve` gives on each side of the edit.
@@ -164,12 +194,14 @@ These hold for every page and every sequence of edits and runs. meaning.stet def
 - A call that can be refused is refused just when its id is unknown or its position is off the page. The `Refusal` names that id or position, and the table is left as it was.
 - A removed step's id never finds a step again.
 - `out_of_date` lists just the steps that aren't up to date, each with the reason given above, and `plan` returns just the steps described above. Both are from the top, once each.
-- Recording a run leaves the page alone. An edit leaves the other steps' records of runs alone.
-- A step that isn't listed as out of date has the result that running the whole page from the top would give it. That's for a caller who keeps to the list above, and any results that depend only on a step's code and what it reads.
-- Running a plan in order brings every wanted step up to date, and makes no other step out of date. If one of its steps is left out, some wanted step stays out of date, whatever else is run.
+- A step's definitions are newer to another step just when it has had an ordinary run since the other last ran. If you record only ordinary runs, that's whenever it has run since.
+- Recording a run of either kind leaves the page alone. An edit leaves the other steps' records of runs alone.
+- A run with the same results never makes an up-to-date step out of date.
+- A step that isn't listed as out of date has the result that running the whole page from the top would give it. That's for a caller who keeps to the list above, and any results that depend only on a step's code and what it reads. The proof treats a step's result as one value, which is the same or isn't. Comparing name by name, as when a step stops defining one name and the rest are the same, is only tested.
+- Running a plan in order brings every wanted step up to date, and makes no other step out of date, whichever of its runs give the same results. If one of its steps is left out, some wanted step stays out of date, whatever other ordinary runs there are.
 - Moving a step within its safe range changes no step's being up to date, nor its reason.
 - Every call ends, and none panics.
 
 The proofs assume that memory doesn't run out, and that Stet's own library does what it claims. They say nothing of which step an id from another table names, or of the costs above. tests/cost.tests limits the work of the questions about one name, of listing unused definitions and undefined uses, of edits at the bottom of the page, and of recording, listing and planning on a long chain of uses. It also limits the memory that a million runs take. The other costs were only measured.
 
-The wording of a printed `Refusal` or `StepId`, and the demo, are only tested. The tests also compare the table with a plain model that reruns the page from the top. They do that on every small page about one name, and on random edits, which give names in any order and with repeats, and have refused calls between them. They do the same for what's out of date and for plans, with runs among the edits.
+The wording of a printed `Refusal` or `StepId`, and the demo, are only tested. The tests also compare the table with a plain model that reruns the page from the top. They do that on every small page about one name, and on random edits, which give names in any order and with repeats, and have refused calls between them. They do the same for what's out of date and for plans, with runs of both kinds among the edits.
