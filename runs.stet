@@ -103,8 +103,6 @@ proof fn ranks_keep_order(times: [Int], a: Int, a_rank: Int, b: Int, b_rank: Int
     and is_rank(times, b, b_rank)
     and times.has(b)
   claim (a_rank > b_rank) == (a > b)
-
-  prove b_rank < times.size and times[b_rank] >= b
 }
 
 // The claims are written in terms of these definitions, which are never compiled.
