@@ -184,24 +184,35 @@ An edit renumbers the steps that it shifts, and looks again at the uses that the
 `record_run` resolves each of the step's reads, and keeps only its last run. `out_of_date` and `plan` look at the whole page, however short their answer is, so ask for one plan of all the steps that you want, and not one for each. On 100,000 steps that each read the two above, recording every run took 20 ms, with or without the same results, a listing 15 ms and a plan 20 to 40 ms. So asking again after each of thousands of runs with the same results can take minutes on such a page. Ask before the steps that are slow to run.
 
 ## What's proved
-These hold for every page and every sequence of edits and runs. meaning.stet defines their terms, with runs.stet, proofs/results.stet and proofs/history.stet, and proved.stet states the main ones again using only the public calls.
+These hold for every page and every sequence of edits and runs.
+
+Names and edits:
 - A use resolves to the nearest earlier definition whose name hasn't been erased since, and never to its own step's.
 - `visible_at`, `visible_at_end`, `definitions_of`, `uses_of`, `unused_definitions` and `undefined_uses` list all that they should and nothing else, once each, in the order given above.
-- Each edit reports exactly the uses whose definition changed, once each, in page order and then by name, with the `before` and `after` that `resolve` gives on each side of the edit.
-- Moving a step within its safe range changes no use. Moving it one place further changes at least one, or is off the page.
+- Each edit reports exactly the uses whose definition changed, once each, in page order and then by name. A change's `before` and `after` are what `resolve` gives before and after the edit.
+- Moving a step within its safe range changes no use. Moving it one place past either end changes at least one, unless that place is off the page.
 - A new table is empty. An edit puts the step where it was asked to, and leaves the others as they were and in their order. That's what `ids`, `id_at`, `position_of`, `size` and `step` then read back.
 - A step has just the names that it was given, in the order in which they first appear.
-- A call that can be refused is refused just when its id is unknown or its position is off the page. The `Refusal` names that id or position, and the table is left as it was.
 - A removed step's id never finds a step again.
-- `out_of_date` lists just the steps that aren't up to date, each with the reason given above, and `plan` returns just the steps described above. Both are from the top, once each.
-- A step's definitions are newer to another step just when it has had an ordinary run since the other last ran. If you record only ordinary runs, that's whenever it has run since.
+
+Runs and plans:
+- `out_of_date` lists just the steps that aren't up to date, each with the reason given above, and `plan` returns just the out-of-date steps that are wanted or that a wanted one depends on. Both are from the top, once each.
+- A definition counts as newer just when its step has had an ordinary run since the step that reads it last ran. A step's first run is always an ordinary one.
 - Recording a run of either kind leaves the page alone. An edit leaves the other steps' records of runs alone.
 - A run with the same results never makes an up-to-date step out of date.
-- A step that isn't listed as out of date has the result that running the whole page from the top would give it. That's for a caller who keeps to the list above, and any results that depend only on a step's code and what it reads. The proof treats a step's result as one value, which is the same or isn't. Comparing name by name, as when a step stops defining one name and the rest are the same, is only tested.
-- Running a plan in order brings every wanted step up to date, and makes no other step out of date, whichever of its runs give the same results. If one of its steps is left out, some wanted step stays out of date, whatever other ordinary runs there are.
+- A step that isn't listed as out of date has the result that running the whole page from the top would give it. That's if results depend only on a step's code and what it reads, and you keep to the five points under [What must run again](#what-must-run-again). The table can't check either. The proof covers a run with the same results if all of the step's results are as they were. It's only tested where the step has stopped defining some names, and the rest are the same.
+- Running a plan in order brings every wanted step up to date, and makes no other step out of date, whichever of its runs give the same results.
+- With ordinary runs, no step of a plan can be left out. Until it runs, some wanted step stays out of date.
 - Moving a step within its safe range changes no step's being up to date, nor its reason.
+
+Every call:
+- A call that can be refused is refused just when its id is unknown or its position is off the page. The `Refusal` names that id or position, and the table is left as it was.
 - Every call ends, and none panics.
 
-The proofs assume that memory doesn't run out, and that Stet's own library does what it claims. They say nothing of which step an id from another table names, or of the costs above. tests/cost.tests limits the work of the questions about one name, of listing unused definitions and undefined uses, of edits at the bottom of the page, and of recording, listing and planning on a long chain of uses. It also limits the memory that a million runs take. The other costs were only measured.
+proved.stet states the main rules as a caller would see them. Their terms are defined in meaning.stet, runs.stet, proofs/results.stet and proofs/history.stet.
+
+The proofs assume that memory doesn't run out, and that Stet's own library does what it claims. They don't protect you from an id that came from another table, or from an edit that you undid by going back to a copy. Such an id may name the wrong step.
+
+None of the costs above is proved. tests/cost.tests limits the work of the questions about one name, of listing unused definitions and undefined uses, of edits at the bottom of the page, and of recording, listing and planning on a long chain of uses. It also limits the memory that a million runs take. The other costs were only measured.
 
 The wording of a printed `Refusal` or `StepId`, and the demo, are only tested. The tests also compare the table with a plain model that reruns the page from the top. They do that on every small page about one name, and on random edits, which give names in any order and with repeats, and have refused calls between them. They do the same for what's out of date and for plans, with runs of both kinds among the edits.
