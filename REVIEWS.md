@@ -18,3 +18,18 @@ These were settled as built, and still behave as documented:
 - **Two questions are slow if they're asked of every step.** On 100,000 steps, one `visible_at` took 7 ms, and the worst `safe_range` of an erasure 9 ms.
 
 NOTES.md's question 1 behaves as it says. It can cost an extra run, but hides nothing stale.
+
+## 2027-01-09, at 672ed25: no bug found
+The code is the same as at the review above, so this one looked elsewhere, again from a project that added the package with `stet add`.
+- **Misuse.** Forging a `StepId`, or editing a step through `step(id)`, doesn't compile. Passing `step(id)` straight back to `replace` or `append` is right, and took under 0.2 s for 100,000 steps.
+- **Tasks.** Eight tasks edited and listed their own copies of one table at once. Each got the right count, and the original was left alone.
+- **Other builds.** 200 random sessions of 100 actions printed the same bytes from a plain, a development and a JavaScript build. Their names included `__proto__`, numbers, and characters that UTF-8 and UTF-16 sort differently.
+- **Wide pages.** I tried 1,000 steps that each read, erase and define 1,000 names, 10 steps of 100,000 names, and one edit that changes a million uses. No single call took over about a second.
+- **Long sessions.** Three million rounds of replacing with new names, moving and running didn't raise the peak memory, and nor did as many copies. Three million insertions and removals peaked at 24 MB, which is README.md's 8 bytes for each id.
+- **Shipping.** `stet release` passes on the package. In the importing project, `stet prove deps` proves all 199 claims, and a plain program is released.
+
+### More gaps for the owner to decide
+None gives a wrong answer or breaks a documented rule. The gaps above still stand, and the first of those matters more than these.
+1. **An importing program that says `must not panic` can't be released.** A `main` that only calls `append(Step(defines: ["x"]))` on a new table is enough: `stet release --thorough` says "`append` may panic". With `must terminate`, a call of `safe_range` is refused too, with "Can't prove that this loop ends … Its author needs to fix it". README.md's "Every call ends, and none panics" could lead a user to expect both to pass, and it doesn't warn of this. I saw no panic or hang. A caller with `must not panic` is released from inside the package's folder, so this may be a limit of the toolchain. An importer can write `claim never panics` in `main` in place of that line, which is proved and released.
+2. **Steps that give their names in different orders are equal.** `Step(reads: ["a", "b"]) == Step(reads: ["b", "a"])` is true, though that order decides which name a reason gives, and the order of undefined uses. README.md doesn't say what `==` compares.
+3. **Two calls with empty answers are slow if they're repeated on a huge page,** as README.md's costs imply. With 100,000 steps, an empty plan for one step took 12 ms. README.md's `Sheet.result` asks for one each time, so using it to show every cell would take about 20 minutes, or 6 s for 10,000 cells. A safe move by one place, of a definition that every step reads, took 10 ms.
