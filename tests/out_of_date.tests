@@ -317,3 +317,82 @@ test "first runs from the top leave nothing to run, even if they're said to be t
   for title in from_the_top { notebook.run_same(title) }
   expect notebook.listed() == []
 }
+
+fn Notebook.replace(edit self, title: Str, step: Step) { _ = @table.replace(@ids[title], step) }
+
+test "a step that read a name before it had a value has to run again" {
+  var notebook = Notebook {}
+  notebook.append("A", Step(defines: ["x"]))
+  notebook.run(["A"])
+  notebook.replace("A", Step(defines: ["x", "y"]))
+  notebook.append("B", Step(reads: ["y"]))
+  notebook.run(["B"])
+  notebook.run_same("A")
+  expect notebook.listed() == [("B", :newer("y"))] and notebook.plan(["B"]) == ["B"]
+}
+
+// A defines two names, each of which has a reader.
+fn finished_fork() -> Notebook {
+  var notebook = Notebook {}
+  notebook.append("A", Step(defines: ["x", "y"]))
+  notebook.append("B", Step(reads: ["y"], defines: ["z"]))
+  notebook.append("C", Step(reads: ["x"]))
+  notebook.append("D", Step(reads: ["z"]))
+  notebook.run(["A", "B", "C", "D"])
+  notebook
+}
+
+const after_an_ordinary_run: List<(Text, Reason)> = [
+  ("B", :newer("y")),
+  ("C", :newer("x")),
+  ("D", :waiting("z")),
+]
+
+test "a name is new if the last run didn't define it, even if an earlier run did" {
+  var notebook = finished_fork()
+  notebook.replace("A", Step(defines: ["x"]))
+  notebook.run_same("A")
+  expect notebook.listed() == [("B", :changed("y")), ("D", :waiting("z"))]
+
+  notebook.replace("A", Step(defines: ["x", "y"]))
+  notebook.run_same("A")
+  expect notebook.listed() == after_an_ordinary_run
+}
+
+test "a step's names are compared with its last run, whatever happened between" {
+  var notebook = finished_fork()
+  notebook.replace("A", Step(defines: ["x"]))
+  notebook.replace("A", Step(defines: ["x", "y", "w"]))
+  notebook.replace("A", Step(defines: ["y", "x"]))
+  notebook.run_same("A")
+  expect notebook.listed() == []
+}
+
+test "a new name makes one run ordinary for the readers of all of the step's names" {
+  var notebook = finished_fork()
+  notebook.replace("A", Step(defines: ["x", "y", "w"]))
+  notebook.run_same("A")
+  expect notebook.listed() == after_an_ordinary_run
+
+  for title in ["B", "C"] { notebook.run_same(title) }
+  expect notebook.listed() == []
+  notebook.run_same("A")
+  expect notebook.listed() == []
+}
+
+test "a copy compares its own step's names with the last run" {
+  var notebook = finished_fork()
+  notebook.replace("A", Step(defines: ["x", "y", "w"]))
+  var other = copy notebook
+  notebook.replace("A", Step(defines: ["x", "y"]))
+  notebook.run_same("A")
+  other.run_same("A")
+  expect notebook.listed() == [] and other.listed() == after_an_ordinary_run
+}
+
+test "a step that reads or erases other names may still give the same results" {
+  var notebook = finished_fork()
+  notebook.replace("A", Step(reads: ["print"], defines: ["x", "y"], erases: ["w"]))
+  notebook.run_same("A")
+  expect notebook.listed() == []
+}
