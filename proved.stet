@@ -1,7 +1,7 @@
 // Laws about several calls, stated as a user of the package would see them. Each is a function that
 // makes those calls. This file has no "pub module" line, so users can't import it.
 
-import ./symbols { Change, Computation, History, Notebook, OutOfDate, Step, StepId, SymbolTable }
+import ./symbols { Change, History, Notebook, OutOfDate, Output, Step, StepId, SymbolTable }
 
 // SPEC.md's first rule: a step sees a definition just when that's above it, and no step in between
 // has redefined or erased the name.
@@ -279,9 +279,10 @@ pub type Action = change(Edit) | run(StepId, Bool)
 
 // After any edits and runs, a step that isn't listed has the result that running the whole page
 // from the top would give it, however results follow from a step's code and what it reads. The
-// caller only has to be truthful about which runs gave the same results.
+// caller only has to compare the values that it holds, before it says that a run gave the same
+// ones.
 pub fn up_to_date_results_are_right(
-  behavior: ProofOnly<SpecMap<Computation, Int>>,
+  behavior: ProofOnly<SpecMap<Output, Int>>,
   actions: [Action],
   id: StepId,
 ) -> ProofOnly<Bool> {
@@ -318,7 +319,10 @@ pub fn up_to_date_results_are_right(
     not is_truthful
       or not table.ids().has(id)
       or is_listed(table, id)
-      or notebook.results.get(id) == table.execute_all(notebook, table.size()).results.get(id)
+      or identical(
+        notebook.results.get(id),
+        table.execute_all(notebook, table.size()).results.get(id),
+      )
   )
 }
 

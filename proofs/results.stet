@@ -2,30 +2,47 @@
 
 part of symbols
 
-// All that a result may depend on: which step it is, which version of its code, and what it read.
+// All that a step's values may depend on: which step it is, which version of its code, and what it
+// read.
 internal spec data Computation { step: StepId, version: Int?, inputs: List<Input> }
 internal spec type Input = undefined | missing | value(Int)
 
+// What a run gave. It has a value for each name that the step was declared to define at the time.
+internal spec data Result { computation: Computation, declared: Step }
+
+// One of the values that a computation gives.
+internal spec data Output { computation: Computation, name: Text }
+
 // What a caller keeps beside the table. `behavior` stands for any function from code and inputs to
-// a result, and `versions` changes when a step is replaced.
+// values, and `versions` changes when a step is replaced.
 internal spec data Notebook {
-  behavior: SpecMap<Computation, Int>,
+  behavior: SpecMap<Output, Int>,
   versions: SpecMap<StepId, Int>,
-  results: SpecMap<StepId, Int>,
+  results: SpecMap<StepId, Result>,
 }
 
 // The caller runs a step on the latest results of the definitions that it sees, and keeps its
 // result.
 internal spec fn SymbolTable.execute(self, notebook: Notebook, step: StepId) -> Notebook {
+  if not @page.has(step) { return notebook }
+
+  declared = @page.rows[@page.position(step)].step.value
+  inputs = declared.reads.keys().map(name => input_from(notebook, seen_by(@page, step, name), name))
+  computation = Computation { step, version: notebook.versions.get(step), inputs }
   Notebook {
     ..notebook,
-    results: notebook.results.with_entry(step, result_of(notebook, step, sources_of(@page, step))),
+    results: notebook.results.with_entry(step, Result { computation, declared }),
   }
 }
 
-// Running the step would give a result other than the one that the caller holds for it.
+// Running the step would change a value that the caller holds for it. A name that it has only just
+// started or stopped defining has nothing to be compared with.
 internal spec fn SymbolTable.would_differ(self, notebook: Notebook, step: StepId) -> Bool {
-  notebook.results.get(step) is some(held) and @execute(notebook, step).results.get(step) != held
+  any name: Text {
+    value_of(notebook, step, name) is some(held)
+      and value_of(@execute(notebook, step), step, name) is some(value)
+      and value != held
+  }
 }
 
 // The caller forgets every result, and runs the steps above `end` from the top.
@@ -38,57 +55,53 @@ internal spec fn SymbolTable.execute_all(self, notebook: Notebook, end: Int) -> 
   @execute(@execute_all(notebook, end - 1), last.id)
 }
 
-spec fn sources_of(page: Page, step: StepId) -> [StepId?] {
-  if not page.has(step) { return [] }
-  page.rows[page.position(step)].step.reads.keys().map(name => seen_by(page, step, name))
+spec fn value_of(notebook: Notebook, step: StepId, name: Text) -> Int? {
+  held = try notebook.results.get(step)
+  if not held.declared.defines.has(name) { return none }
+  notebook.behavior.get(Output { computation: held.computation, name }) else 0
 }
 
-spec fn result_of(notebook: Notebook, step: StepId, sources: [StepId?]) -> Int {
-  inputs = sources.map(source => input_from(notebook, source))
-  notebook.behavior.get(Computation { step, version: notebook.versions.get(step), inputs }) else 0
-}
-
-spec fn input_from(notebook: Notebook, source: StepId?) -> Input {
+spec fn input_from(notebook: Notebook, source: StepId?, name: Text) -> Input {
   definer = source else return :undefined
-  if notebook.results.get(definer) is some(result) { :value(result) } else { :missing }
+  if value_of(notebook, definer, name) is some(value) { :value(value) } else { :missing }
 }
 
-// Each step that has run has a result. Until it's replaced or one of its sources has newer results,
-// that follows from theirs.
+// Each step that has run has a result. Until it's replaced, that came from its present code, and
+// from the values that its sources still hold.
 internal spec fn SymbolTable.explains(self, notebook: Notebook) -> Bool {
-  (every step, _ in @runs.last { notebook.results.has(step) }) and every step: StepId {
-    if is_undisturbed(@runs, step) {
-      notebook.results.get(step) == result_of(notebook, step, @runs.last[step].sources)
-    }
+  every step, run in @runs.last {
+    notebook.results.get(step) is some(held)
+      and (run.is_replaced or identical(held.declared, @page.rows[@page.position(step)].step.value))
+      and (run.is_replaced or is_explained(@runs, notebook, step))
   }
 }
 
-spec fn is_undisturbed(runs: Runs, step: StepId) -> Bool {
-  runs.is_current(step) and every source in runs.last[step].sources {
-    if source is some(definer) {
-      runs.last.has(definer) and not runs.has_newer_results(definer, step)
+spec fn is_explained(runs: Runs, notebook: Notebook, step: StepId) -> Bool {
+  run = runs.last.get(step) else return false
+  held = notebook.results.get(step) else return false
+  held.computation.step == step
+    and held.computation.version == notebook.versions.get(step)
+    and held.computation.inputs.size == run.sources.size
+    and held.declared.reads.size == run.sources.size
+    and every at, name in held.declared.reads.keys() {
+      if is_undisturbed(runs, notebook, step, run.sources[at], name) {
+        held.computation.inputs[at] == input_from(notebook, run.sources[at], name)
+      }
     }
-  }
 }
 
-proof fn same_inputs(a: Notebook, b: Notebook, step: StepId, sources: [StepId?]) {
-  require identical(a.behavior, b.behavior) and a.versions.get(step) == b.versions.get(step)
-  require every source in sources {
-    if source is some(definer) { a.results.get(definer) == b.results.get(definer) }
-  }
-
-  claim result_of(a, step, sources) == result_of(b, step, sources)
-}
-
-proof fn sources_are_recorded(page: Page, runs: Runs, step: StepId) {
-  require runs.fits(page) and runs.is_current(step)
-  require every name: Text {
-    if is_use(page, step, name) {
-      seen_at_last_run(page, runs, step, name) == seen_by(page, step, name)
-    }
-  }
-
-  claim runs.last[step].sources == sources_of(page, step)
+// The name was undefined, or its source still has a value for it, and no newer results.
+spec fn is_undisturbed(
+  runs: Runs,
+  notebook: Notebook,
+  step: StepId,
+  source: StepId?,
+  name: Text,
+) -> Bool {
+  definer = source else return true
+  runs.last.has(definer)
+    and not runs.has_newer_results(definer, step)
+    and value_of(notebook, definer, name) is not none
 }
 
 internal proof fn SymbolTable.run_is_explained(
@@ -105,13 +118,9 @@ internal proof fn SymbolTable.run_is_explained(
   claim later.explains(@execute(notebook, ran))
 
   after = @execute(notebook, ran)
-  sources_are_recorded(@page, later.runs, ran)
+  prove is_explained(later.runs, after, ran)
   prove every step: StepId {
-    if is_undisturbed(later.runs, step) {
-      after.results.get(step) == result_of(after, step, later.runs.last[step].sources)
-    }
-  } by {
-    same_inputs(notebook, after, step, later.runs.last[step].sources)
+    if step != ran and later.runs.is_current(step) { is_explained(later.runs, after, step) }
   }
 }
 
@@ -130,19 +139,47 @@ internal proof fn SymbolTable.edit_is_explained(
       @runs.last.get(step) is some(was)
         and was.time == run.time
         and was.results_time == run.results_time
+        and (run.is_replaced or identical(later.step(step), @step(step)))
         and (run.is_replaced
-          or (run == was and after.versions.get(step) == notebook.versions.get(step)))
+          or (identical(run, was) and after.versions.get(step) == notebook.versions.get(step)))
     }
   }
 
   claim later.explains(after)
 }
 
+// A step that's up to date gives the result that's held, if it's run on the same results above it.
+proof fn SymbolTable.runs_the_same_again(self, notebook: Notebook, other: Notebook, step: StepId) {
+  require @explains(notebook) and @is_fresh(step)
+  require identical(other.behavior, notebook.behavior)
+    and identical(other.versions, notebook.versions)
+  require every above: StepId {
+    if @is_fresh(above) and @page.position(above) < @page.position(step) {
+      identical(notebook.results.get(above), other.results.get(above))
+    }
+  }
+
+  claim identical(@execute(other, step).results.get(step), notebook.results.get(step))
+
+  held = notebook.results.get(step) else never
+  prove every at, name in held.declared.reads.keys() {
+    held.computation.inputs[at] == input_from(other, seen_by(@page, step, name), name)
+  } by {
+    prove seen_by(@page, step, name) == @runs.last[step].sources[at]
+    if seen_by(@page, step, name) is some(definer) {
+      is_nearest_unerased(@page, @page.position(step), name, definer)
+      prove @is_fresh(definer)
+    }
+
+    prove is_undisturbed(@runs, notebook, step, seen_by(@page, step, name), name)
+  }
+}
+
 internal proof fn SymbolTable.fresh_results_are_right(self, notebook: Notebook, end: Int) {
   require @explains(notebook) and 0 <= end <= @size()
   claim every step: StepId {
     if @is_fresh(step) and @page.position(step) < end {
-      notebook.results.get(step) == @execute_all(notebook, end).results.get(step)
+      identical(notebook.results.get(step), @execute_all(notebook, end).results.get(step))
     }
   }
 
@@ -152,9 +189,7 @@ internal proof fn SymbolTable.fresh_results_are_right(self, notebook: Notebook, 
     @fresh_results_are_right(notebook, end - 1)
     last = @page.rows[end - 1].id
     if @is_fresh(last) {
-      sources_are_recorded(@page, @runs, last)
-      prove is_undisturbed(@runs, last)
-      same_inputs(notebook, @execute_all(notebook, end - 1), last, sources_of(@page, last))
+      @runs_the_same_again(notebook, @execute_all(notebook, end - 1), last)
     }
   }
 }

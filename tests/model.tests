@@ -96,10 +96,15 @@ fn is_safe(lines: [Line], from: Int, to: Int) -> Bool {
 }
 
 // The model keeps every run and every replacement, in the order that they happened.
-pub type Event = ran(StepId, List<Binding>, Kind) | replaced(StepId)
+pub type Event = ran(Line, List<Binding>, Kind) | replaced(StepId)
+
+// What the caller said of a run.
 pub type Kind = ordinary | same
 
-pub fn run_of(lines: [Line], id: StepId, kind: Kind) -> Event { :ran(id, uses_by(lines, id), kind) }
+pub fn run_of(lines: [Line], id: StepId, kind: Kind) -> Event {
+  line = lines.first_where(each => each.id == id) else panic("{id} is on the page")
+  :ran(line, uses_by(lines, id), kind)
+}
 
 pub fn uses_by(lines: [Line], id: StepId) -> List<Binding> {
   bindings(lines).filter(each => each.step == id)
@@ -126,18 +131,25 @@ fn reason_for(lines: [Line], history: [Event], above: [OutOfDate], id: StepId) -
     if not then.has(use) { return :changed(use.name) }
     definer = use.definition else continue
     if above.any(each => each.step == definer) { return :waiting(use.name) }
-    if since.any(event => event is :ran(step, _, :ordinary) and step == definer) {
-      return :newer(use.name)
+    for at, event in since {
+      if is_run_of(event, definer) and is_ordinary(event, history[..last + 1 + at]) {
+        return :newer(use.name)
+      }
     }
-
-    // The step ran before there were any results to read.
-    if not history[..last].any(event => is_run_of(event, definer)) { return :newer(use.name) }
   }
 
   none
 }
 
-fn is_run_of(event: Event, id: StepId) -> Bool { event is :ran(step, _, _) and step == id }
+fn is_run_of(event: Event, id: StepId) -> Bool { event is :ran(line, _, _) and line.id == id }
+
+// Whatever the caller said, a step's first run is ordinary, and so is one that defines a name that
+// the run before it didn't.
+fn is_ordinary(run: Event, earlier: [Event]) -> Bool {
+  :ran(now, _, :same) = run else return true
+  previous = earlier.last_where(event => is_run_of(event, now.id)) else return true
+  previous is :ran(then, _, _) and now.defines.any(name => not then.defines.has(name))
+}
 
 pub fn plan(lines: [Line], history: [Event], wanted: [StepId]) -> List<StepId> {
   var needed = copy wanted, done = 0

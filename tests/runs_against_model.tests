@@ -65,12 +65,15 @@ fn Session.run(edit self, ids: [StepId]) {
   }
 }
 
-// This caller is careless about a first run, and calls it the same since no old value differs.
+// This caller only compares the values that it holds. So it may call a first run the same, or one
+// that defines a new name.
 fn Session.run_and_compare(edit self, ids: [StepId]) {
   for id in ids {
     result = @compute(id, @results)
     if @results.get(id) is some(held)
-        and result.values.any((name, value) => held.values.get(name) != value) {
+        and result.values.any(
+          (name, value) => held.values.get(name) is some(was) and was != value
+        ) {
       @run([id])
     } else {
       @results[id] = result
