@@ -174,14 +174,16 @@ fn main() {
 - Ask for the plan again afterward, since it may be shorter. Carrying on with the old one is safe, but may run steps for nothing.
 - It doesn't undo an ordinary run before it. A step that hasn't run since that one still has to.
 - A step's first run counts as an ordinary one whatever you say, since a step that ran before it had nothing of its to read.
-- Otherwise the table takes your word, and a wrong word leaves stale steps off the list. Compare with the latest values that you held, and not with older ones. If the step defines a name that it didn't at its last run, record an ordinary run.
+- So does a run of a step that defines a name which it didn't at its last run. That goes for the readers of all its names. Only the last run, of either kind, and now are compared, whatever happened between.
+- Defining fewer names, reordering them, or changing what the step reads or erases doesn't stop a run from having the same results.
+- Otherwise the table takes your word, and a wrong word leaves stale steps off the list. Compare with the latest values that you held, and not with older ones.
 
 ## Cost
 `resolve` is a hash lookup and a binary search. `safe_range` takes a few of those for each of the step's names, however wide the range is. The exception is a step that erases a name, which searches again wherever an unused definition of that name lies between two undefined uses. `visible_at` and `visible_at_end` look at every name that the page defines or erases, however few are visible, which took 10 ms for 100,000 names. Asking either slow question of every step on such a page can take minutes.
 
 An edit renumbers the steps that it shifts, and looks again at the uses that the edited step reaches. On a page of 100,000 steps, an edit took about 30 to 40 microseconds, and one that changed 100,000 uses took 12 ms (test/large_page.stet). A removed step's id keeps 8 bytes for the life of the table.
 
-`record_run` resolves each of the step's reads, and keeps only its last run. `out_of_date` and `plan` look at the whole page, however short their answer is, so ask for one plan of all the steps that you want, and not one for each. On 100,000 steps that each read the two above, recording every run took 20 ms, with or without the same results, a listing 15 ms and a plan 20 to 40 ms. So asking again after each of thousands of runs with the same results can take minutes on such a page. Ask before the steps that are slow to run.
+`record_run` resolves each of the step's reads, and keeps only its last run. A replaced step keeps its old declarations until it runs again, and if that run gives the same results, each name that it defines is looked up in them. `out_of_date` and `plan` look at the whole page, however short their answer is, so ask for one plan of all the steps that you want, and not one for each. On 100,000 steps that each read the two above, recording every run took 20 ms, with or without the same results, a listing 15 ms and a plan 20 to 40 ms. So asking again after each of thousands of runs with the same results can take minutes on such a page. Ask before the steps that are slow to run.
 
 ## What's proved
 These hold for every page and every sequence of edits and runs.
@@ -197,10 +199,11 @@ Names and edits:
 
 Runs and plans:
 - `out_of_date` lists just the steps that aren't up to date, each with the reason given above, and `plan` returns just the out-of-date steps that are wanted or that a wanted one depends on. Both are from the top, once each.
-- A definition counts as newer just when its step has had an ordinary run since the step that reads it last ran. A step's first run is always an ordinary one.
+- A definition counts as newer just when its step has had an ordinary run since the step that reads it last ran. A step's first run is always an ordinary one, and so is one that defines a name which the step's last run didn't. For any other, the table takes your word.
+- After a run that defines such a name, every step that uses any of that step's definitions is out of date, whatever you said of the results.
 - Recording a run of either kind leaves the page alone. An edit leaves the other steps' records of runs alone.
-- A run with the same results never makes an up-to-date step out of date.
-- A step that isn't listed as out of date has the result that running the whole page from the top would give it. That's if results depend only on a step's code and what it reads, and you keep to the five points under [What must run again](#what-must-run-again). The table can't check either. The proof covers a run with the same results if all of the step's results are as they were. It's only tested where the step has stopped defining some names, and the rest are the same.
+- A run that you say has the same results never makes an up-to-date step out of date.
+- A step that isn't listed as out of date has the result that running the whole page from the top would give it. That's if results depend only on a step's code and what it reads, and you keep to the five points under [What must run again](#what-must-run-again). The table can't check either. You may say that a run gave the same results whenever it changed none of the values that you held, even if the step defines more names or fewer.
 - Running a plan in order brings every wanted step up to date, and makes no other step out of date, whichever of its runs give the same results.
 - With ordinary runs, no step of a plan can be left out. Until it runs, some wanted step stays out of date.
 - Moving a step within its safe range changes no step's being up to date, nor its reason.

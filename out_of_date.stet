@@ -19,12 +19,15 @@ pub data OutOfDate { step: StepId, reason: Reason }
 //
 // `same_results` says that every value that the step defines is just what the caller already held
 // for it, so the steps that use them needn't run again on account of this run. Any other run is an
-// ordinary one, and so is a step's first.
+// ordinary one. So is a step's first, and one that defines a name that the step's last run didn't.
 pub fn SymbolTable.record_run(edit self, id: StepId, same_results: Bool = false) fails Refusal {
   claim if (old @page).has(id) { succeeds } else { fails :unknown_step(id) }
   claim if fails { identical(self, old self) }
   claim identical(@page, old @page)
-  claim if succeeds { adds_run(old @runs, @runs, id, same_results) }
+  claim if succeeds {
+    adds_run(old @runs, @runs, id, same_results and not (old self).defines_a_new_name(id))
+  }
+
   claim if succeeds {
     every name: Text {
       if is_use(@page, id, name) {
@@ -34,11 +37,11 @@ pub fn SymbolTable.record_run(edit self, id: StepId, same_results: Bool = false)
   }
 
   position = @locate(id)
-  @runs.record(
-    id,
-    @page.rows[position].step.reads.map(name => @lookup(position, name)),
-    same_results,
-  )
+  step = @page.rows[position].step
+
+  // A new name has no value to be the same as, and a step that has read it got none.
+  is_same = same_results and not @runs.has_gained_a_name(id, step.value)
+  @runs.record(id, step, step.reads.map(name => @lookup(position, name)), is_same)
 }
 
 // The steps that aren't up to date, from the top.

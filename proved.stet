@@ -237,11 +237,12 @@ pub fn plan_is_enough(earlier: SymbolTable, wanted: [StepId], same: [StepId], id
     }
 
     spec before = table
+    spec is_same = same.has(step) and not table.defines_a_new_name(step)
     table.record_run(step, same_results: same.has(step))
     prove every other: StepId {
       if other == step or earlier.is_settled(plan[..at], other) { table.is_fresh(other) }
     } by {
-      earlier.run_settles(plan[..at], before, table, step, same.has(step), other)
+      earlier.run_settles(plan[..at], before, table, step, is_same, other)
     }
   }
 
@@ -276,6 +277,40 @@ pub fn plan_needs_each_step(
 
 // A run's Bool is its `same_results`.
 pub type Action = change(Edit) | run(StepId, Bool)
+
+// If a step defines a name that it didn't at its last run, every step that uses its definitions is
+// out of date just after its run, whatever happened between and whatever is said of either run.
+pub fn new_name_outdates_the_readers(
+  take table: SymbolTable,
+  id: StepId,
+  said: (Bool, Bool),
+  between: [Action],
+  new_name: Str,
+  user: StepId,
+  used: Str,
+) -> Bool {
+  claim succeeds and result
+
+  table.record_run(id, same_results: said.0) catch _ { return table.position_of(id) is none }
+  then = copy (table.step(id) else return false)
+  for action in between {
+    invariant table.last_ran_as(id, then) or table.has_retired(id)
+
+    match action {
+      :change(change) => _ = apply(edit table, change) catch _ { continue }
+      :run(step, same_results) => if step != id {
+        table.record_run(step, same_results) catch _ { continue }
+      }
+    }
+  }
+
+  is_new =
+    table.step(id) is some(now) and now.defines.has(new_name) and not then.defines.has(new_name)
+  if not (is_new and reads(table, user, used) and table.resolve(user, used) == id) { return true }
+
+  table.record_run(id, same_results: said.1)
+  is_listed(table, user)
+}
 
 // After any edits and runs, a step that isn't listed has the result that running the whole page
 // from the top would give it, however results follow from a step's code and what it reads. The
@@ -336,7 +371,7 @@ pub fn newer_means_an_ordinary_run_since(
   claim result
 
   var table = SymbolTable()
-  spec var history = History { last_run: SpecMap(), last_ordinary: SpecMap() }
+  spec var history = History { last_run: SpecMap(), last_ordinary: SpecMap(), declared: SpecMap() }
   for at, action in actions {
     invariant table.follows(history, at)
     invariant actions[..at].any(each => each is :run(_, true))
@@ -351,7 +386,8 @@ pub fn newer_means_an_ordinary_run_since(
       }
       :run(step, same_results) => {
         table.record_run(step, same_results) catch _ { continue }
-        spec history = history.after_run(step, same_results, at)
+        declared = table.step(step) else return proof_only(false)
+        spec history = history.after_run(step, declared, same_results, at)
       }
     }
   }

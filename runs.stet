@@ -1,12 +1,15 @@
 // What's remembered of each step's last run.
 
 import ./page { Page, StepId }
+import ./step { Step }
 
 pub data Run {
   // A later run has a greater time. It means nothing else.
   time: Int,
   // The time of the run that gave the step's results. Any runs since then gave the same ones.
   results_time: Int,
+  // The declarations that the step ran with. The page shares them until the step is replaced.
+  step: Frozen<Step>,
   // What each of the step's reads meant, in the order that the step gave them.
   sources: List<StepId?>,
   is_replaced: Bool,
@@ -21,8 +24,15 @@ pub fn Runs.new() -> Runs {
   Runs { last: Map(), next_time: 0 }
 }
 
-pub fn Runs.record(edit self, id: StepId, take sources: List<StepId?>, same_results: Bool) {
-  claim adds_run(old self, self, id, same_results) and @last[id].sources == old sources
+pub fn Runs.record(
+  edit self,
+  id: StepId,
+  take step: Frozen<Step>,
+  take sources: List<StepId?>,
+  same_results: Bool,
+) {
+  claim adds_run(old self, self, id, same_results)
+  claim identical(@last[id].step, old step) and @last[id].sources == old sources
 
   if @next_time == Int.max_value() { @renumber() }
 
@@ -33,7 +43,7 @@ pub fn Runs.record(edit self, id: StepId, take sources: List<StepId?>, same_resu
     @next_time
   }
 
-  @last[id] = Run { time: @next_time, results_time, sources, is_replaced: false }
+  @last[id] = Run { time: @next_time, results_time, step, sources, is_replaced: false }
   @next_time += 1
 }
 
@@ -42,6 +52,11 @@ pub fn Runs.mark_replaced(edit self, id: StepId) {
 }
 
 pub fn Runs.forget(edit self, id: StepId) { @last.swap_remove(id) }
+
+// Whether the step has been replaced since its last run, by one that defines a name that it didn't.
+pub fn Runs.has_gained_a_name(self, id: StepId, step: Step) -> Bool {
+  @last.get(id) is some(run) and run.is_replaced and not run.step.defines.has_all(step.defines)
+}
 
 // Whether both steps have run, and `id` got its results after `other` last ran.
 pub fn Runs.has_newer_results(self, id: StepId, other: StepId) -> Bool {
@@ -136,21 +151,26 @@ pub spec fn adds_run(earlier: Runs, later: Runs, ran: StepId, same_results: Bool
 
 // Every step but the edited one has the record that it had.
 pub spec fn keeps_other_runs(earlier: Runs, later: Runs, edited: StepId) -> Bool {
-  every id: StepId { id == edited or later.last.get(id) == earlier.last.get(id) }
+  every id: StepId {
+    id == edited or identical(later.last.get(id), earlier.last.get(id))
+  }
 }
 
 // They have the same record of a step, apart from its times.
 pub spec fn agree_on(earlier: Runs, later: Runs, id: StepId) -> Bool {
   was = earlier.last.get(id) else return not later.last.has(id)
   later.last.get(id) is some(now)
+    and identical(now.step, was.step)
     and now.sources == was.sources
     and now.is_replaced == was.is_replaced
 }
 
-// Only the page's steps have a record, and one that's current has a source for each read.
+// Only the page's steps have a record, and one that's current has the step's declarations, and a
+// source for each read.
 pub spec fn Runs.fits(self, page: Page) -> Bool {
   every id, run in @last {
     page.has(id)
-      and (run.is_replaced or run.sources.size == page.rows[page.position(id)].step.reads.size)
+      and (run.is_replaced or identical(run.step, page.rows[page.position(id)].step))
+      and run.sources.size == run.step.reads.size
   }
 }

@@ -89,14 +89,15 @@ internal proof fn SymbolTable.run_refreshes_no_other(
   if @page.has(step) { run_leaves_others(@page, @runs, later.runs, ran, step) }
 }
 
-// A step that's up to date stays so after any run with the same results.
+// A step that's up to date stays so after any run that's said to have the same results. If that
+// defines a new name, its step was out of date, and so was every step that depends on it.
 internal proof fn SymbolTable.same_results_spare(
   self,
   later: SymbolTable,
   ran: StepId,
   step: StepId,
 ) {
-  require later.has_page_of(self) and adds_run(@runs, later.runs, ran, true)
+  require later.has_page_of(self) and adds_run(@runs, later.runs, ran, not @defines_a_new_name(ran))
   require later.has_seen_its_sources(ran) and @is_fresh(step)
   claim later.is_fresh(step)
   decreases @page.position(step)

@@ -71,7 +71,7 @@ spec fn input_from(notebook: Notebook, source: StepId?, name: Text) -> Input {
 internal spec fn SymbolTable.explains(self, notebook: Notebook) -> Bool {
   every step, run in @runs.last {
     notebook.results.get(step) is some(held)
-      and (run.is_replaced or identical(held.declared, @page.rows[@page.position(step)].step.value))
+      and identical(held.declared, run.step.value)
       and (run.is_replaced or is_explained(@runs, notebook, step))
   }
 }
@@ -112,7 +112,7 @@ internal proof fn SymbolTable.run_is_explained(
   same_results: Bool,
 ) {
   require @explains(notebook) and later.has_page_of(self)
-  require adds_run(@runs, later.runs, ran, same_results)
+  require adds_run(@runs, later.runs, ran, same_results and not @defines_a_new_name(ran))
   require not (same_results and @would_differ(notebook, ran))
   require later.has_seen_its_sources(ran)
   claim later.explains(@execute(notebook, ran))
@@ -139,7 +139,7 @@ internal proof fn SymbolTable.edit_is_explained(
       @runs.last.get(step) is some(was)
         and was.time == run.time
         and was.results_time == run.results_time
-        and (run.is_replaced or identical(later.step(step), @step(step)))
+        and identical(was.step, run.step)
         and (run.is_replaced
           or (identical(run, was) and after.versions.get(step) == notebook.versions.get(step)))
     }
