@@ -158,3 +158,36 @@ test "a million runs fit in less than a byte each" {
     table.out_of_date().is_empty()
   })
 }
+
+fn formula(n: Int) -> Step { Step(reads: ["rate"], defines: ["formula {n}"]) }
+
+test "asking for each formula's plan in turn takes linear time" {
+  set_time_limit(120s)
+  size = 100_000
+  expect within_limit(a_few_searches * 2 * size, () => {
+    var table = SymbolTable()
+    rate = table.append(Step(defines: ["rate"]))
+    formulas = List.filled_by(size - 1, n => table.append(formula(n)))
+    for id in table.ids() { table.record_run(id) }
+    if not table.ids().all(id => table.plan([id]).is_empty()) { return false }
+
+    _ = table.replace(rate, Step(defines: ["rate"]))
+    for at, id in formulas {
+      plan = table.plan([id])
+      if plan != if at == 0 { [rate, id] } else { [id] } { return false }
+      for step in plan { table.record_run(step) }
+    }
+
+    table.out_of_date().is_empty()
+  })
+}
+
+test "a plan near the top of a long chain doesn't pay for the rest of it" {
+  set_time_limit(120s)
+  var table = chain(100_000)
+  ids = table.ids()
+  for id in ids { table.record_run(id) }
+  _ = table.replace(ids[0], Step(defines: ["0"]))
+  expect within_limit(a_few_searches * 3, () => table.plan([ids[2]]) == ids[..3])
+  expect within_limit(1s, () => table.plan([ids[ids.size - 1]]) == ids)
+}
