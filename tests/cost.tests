@@ -1,7 +1,7 @@
 // How much work the calls do. A test counts CPU time in steps, so these limits don't depend on the
 // machine. A call that goes over its limit fails the test.
 
-import symbols { SafeRange, Step, SymbolTable }
+import symbols { SafeRange, Step, StepId, SymbolTable }
 import tasks
 
 // This is enough for a few binary searches, and too little for a few hundred.
@@ -66,7 +66,7 @@ fn expect_quick_answers(table: SymbolTable) {
 }
 
 // A list may cost a little more for each step that it has, but not for those that it leaves out.
-fn expect_quick_list(list: fn() -> List<symbols.StepId> fails symbols.Refusal) {
+fn expect_quick_list(list: fn() -> List<StepId> fails symbols.Refusal) {
   expected = list()
   expect within_limit(a_few_searches + 1us * expected.size, () => list() == expected)
 }
@@ -190,4 +190,36 @@ test "a plan near the top of a long chain doesn't pay for the rest of it" {
   _ = table.replace(ids[0], Step(defines: ["0"]))
   expect within_limit(a_few_searches * 3, () => table.plan([ids[2]]) == ids[..3])
   expect within_limit(1s, () => table.plan([ids[ids.size - 1]]) == ids)
+}
+
+// A plan may cost a little for each step that's wanted or depended on, but not for any other.
+fn expect_quick_plan(table: SymbolTable, wanted: [StepId]) {
+  var needed = 0
+  for id in wanted {
+    var next: StepId? = id
+    while next is some(user) {
+      needed += 1
+      step = table.step(user) else panic("{user} is on the page")
+      next = if step.reads.has("x") { table.resolve(user, "x") } else { none }
+    }
+  }
+
+  expect within_limit(a_few_searches * (1 + needed), () => table.plan(wanted).size <= needed)
+}
+
+// Each number picks one of the page's steps.
+type Picks = List<u16> where it.size <= 3
+
+test "a plan only pays for the steps that it depends on, on any page" (runs: Runs, picks: Picks) {
+  set_time_limit(120s)
+  var table = table_of(runs)
+  ids = table.ids()
+  if ids.is_empty() { return }
+
+  wanted = picks.map(pick => ids[Int(pick) % ids.size])
+  expect_quick_plan(table, wanted)
+  for id in ids { table.record_run(id) }
+  expect_quick_plan(table, wanted)
+  _ = table.replace(ids[0], Step(defines: ["x"]))
+  expect_quick_plan(table, wanted)
 }
