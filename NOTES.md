@@ -20,3 +20,4 @@ None.
 14. A run with the same results doesn't hide an ordinary run before it. A step that hasn't run since that one still has to.
 15. If only ordinary runs are recorded, a definition is newer just when its step has run since the reader did.
 16. If a step defines a name that it didn't at its last run, every step that uses its definitions is out of date just after its run, whatever I said of the results.
+17. A plan's time grows with the wanted steps and those that they depend on, and hardly at all with the rest of the page.

@@ -183,7 +183,9 @@ fn main() {
 
 An edit renumbers the steps that it shifts, and looks again at the uses that the edited step reaches. On a page of 100,000 steps, an edit took about 30 to 40 microseconds, and one that changed 100,000 uses took 12 ms (test/large_page.stet). A removed step's id keeps 8 bytes for the life of the table.
 
-`record_run` resolves each of the step's reads, and keeps only its last run. A replaced step keeps its old declarations until it runs again, and if that run gives the same results, each name that it defines is looked up in them. `out_of_date` and `plan` look at the whole page, however short their answer is, so ask for one plan of all the steps that you want, and not one for each. On 100,000 steps that each read the two above, recording every run took 20 ms, with or without the same results, a listing 15 ms and a plan 20 to 40 ms. So asking again after each of thousands of runs with the same results can take minutes on such a page. Ask before the steps that are slow to run.
+`record_run` resolves each of the step's reads, and keeps only its last run. A replaced step keeps its old declarations until it runs again, and if that run gives the same results, each name that it defines is looked up in them. `out_of_date` looks at the whole page, however short its answer is. On 100,000 steps that each read the two above, recording every run took 20 ms, with or without the same results, and a listing 10 to 20 ms.
+
+`plan` only looks at the wanted steps and those that they depend on, directly or through others. It sorts them and resolves their reads, even if they're all up to date and the plan is empty. With 100,000 formulas that each read one rate, asking for every formula's plan in turn took 20 ms in all. One plan that depends on all of 100,000 steps took 35 ms. Nothing is kept from one plan to the next, so on a chain that long, asking for each step's plan, or asking again after each of thousands of runs with the same results, can take many minutes. There, ask for one plan of all the steps that you want, and ask again before those that are slow to run.
 
 ## What's proved
 These hold for every page and every sequence of edits and runs.
@@ -216,6 +218,6 @@ proved.stet states the main rules as a caller would see them. Their terms are de
 
 The proofs assume that memory doesn't run out, and that Stet's own library does what it claims. They don't protect you from an id that came from another table, or from an edit that you undid by going back to a copy. Such an id may name the wrong step.
 
-None of the costs above is proved. tests/cost.tests limits the work of the questions about one name, of listing unused definitions and undefined uses, of edits at the bottom of the page, and of recording, listing and planning on a long chain of uses. It also limits the memory that a million runs take. The other costs were only measured.
+None of the costs above is proved. tests/cost.tests limits the work of the questions about one name, of listing unused definitions and undefined uses, of edits at the bottom of the page, of recording and listing on a long chain of uses, and of a plan by the steps that it depends on. It also limits the memory that a million runs take. The other costs were only measured.
 
 The wording of a printed `Refusal` or `StepId`, and the demo, are only tested. The tests also compare the table with a plain model that reruns the page from the top. They do that on every small page about one name, and on random edits, which give names in any order and with repeats, and have refused calls between them. They do the same for what's out of date and for plans, with runs of both kinds among the edits.

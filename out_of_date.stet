@@ -1,7 +1,7 @@
 // Which steps have to run again.
 //
 // Nothing is marked when a step goes out of date, since a later edit may undo that. Each question
-// compares the page with the record of runs, in one pass from the top.
+// compares the page with the record of runs, in one pass from the top over the steps that it needs.
 
 part of symbols
 
@@ -54,7 +54,7 @@ pub fn SymbolTable.out_of_date(self) -> List<OutOfDate> {
     invariant is_listing(listed, @page, @runs, position)
     invariant marks_the_stale(is_stale, @page, @runs, position)
 
-    found = @reason(position, is_stale)
+    found = @reason(position, above => is_stale.get(above) == true)
     is_stale.push(found is not none)
     if found is some(reason) { listed.push(OutOfDate { step: row.id, reason }) }
   }
@@ -78,70 +78,108 @@ pub fn SymbolTable.plan(self, wanted: [StepId]) -> List<StepId> fails Refusal {
 
   claim if succeeds { is_from_the_top(result, @page) }
 
-  needed = @needed_for(wanted)
-  stale = @out_of_date().map(each => each.step)
-  planned = stale.filter(id => needed[@page.position(id)])
-  prove every step in stale {
-    if is_needed(@page, wanted, step) { needed[@page.position(step)] and planned.has(step) }
+  needed = @needed_for(wanted).keys().sorted()
+  var planned = List<StepId>(), stale = Set<Size>()
+  for at, position in needed {
+    // The steps whose definitions this one uses are needed too, and are above it.
+    invariant every step: StepId {
+      planned.has(step)
+        == (@page.has(step)
+          and needed[..at].has(@page.position(step))
+          and not is_up_to_date(@page, @runs, step))
+    }
+
+    invariant every above, row in @page.rows { stale.has(above) == planned.has(row.id) }
+    invariant is_from_the_top(planned, @page)
+
+    if @reason(position, above => stale.has(above)) is none { continue }
+    stale.add(position)
+    planned.push(@page.rows[position].id)
   }
 
   planned
 }
 
-// For each position, whether its step is wanted, or a wanted one depends on it.
-fn SymbolTable.needed_for(self, wanted: [StepId]) -> List<Bool> fails Refusal {
+// The positions of the wanted steps, and of those that they depend on.
+fn SymbolTable.needed_for(self, wanted: [StepId]) -> Set<Size> fails Refusal {
   claim if wanted.first_where(id => not @page.has(id)) is some(unknown) {
     fails :unknown_step(unknown)
   } else {
     succeeds
   }
 
+  claim if succeeds { are_needed(result, @page, wanted) }
   claim if succeeds {
-    result.size == @size()
-      and every at, row in @page.rows { result[at] == is_needed(@page, wanted, row.id) }
+    every step: StepId {
+      if is_needed(@page, wanted, step) { result.has(@page.position(step)) }
+    }
   }
 
-  var needed = List.filled(@size(), false)
+  var needed = Set<Size>()
   for count, id in wanted {
-    invariant needed.size == @size()
-    invariant every done in wanted[..count] { @page.has(done) }
-    invariant every at, row in @page.rows { needed[at] == wanted[..count].has(row.id) }
+    invariant are_needed(needed, @page, wanted)
+    invariant every done in wanted[..count] { @page.has(done) and needed.has(@page.position(done)) }
 
-    needed[@locate(id)] = true
+    needed.add(@locate(id))
   }
 
-  // A definition is above its uses, so one pass from the bottom finds them all.
-  for position in reverse 0..@size() {
-    invariant needed.size == @size()
-    invariant every at, row in @page.rows {
-      needed[at] == is_needed_from(@page, wanted, row.id, position)
+  // A Set keeps the order in which it was filled, so it's also the queue of steps to look at.
+  var next = 0
+  while next < needed.size {
+    invariant 0 <= next <= needed.size and are_needed(needed, @page, wanted)
+    invariant every id in wanted { needed.has(@page.position(id)) }
+    invariant every position in needed {
+      needed.position(position) is some(at)
+        and (at >= next or has_its_sources(needed, @page, position))
     }
 
-    prove needed[position] == is_needed(@page, wanted, @page.rows[position].id)
-    if not needed[position] { continue }
-    spec so_far = needed
-    reads = @page.rows[position].step.reads
-    for name in reads {
-      invariant needed.size == @size()
-      invariant every at, row in @page.rows {
-        needed[at]
-          == (so_far[at] or any done in reads {
-            not _rest.has(done) and meaning(@page, position, done) == row.id
-          })
-      }
+    decreases @page.rows.size - next
 
-      if @lookup(position, name) is some(definer) { needed[@page.position(definer)] = true }
-    }
+    proof pigeonhole_in_range(needed.keys(), position => position, 0, @page.rows.size)
+    @add_sources(edit needed, needed.key_at(next))
+    next += 1
+  }
+
+  prove every step: StepId {
+    if is_needed(@page, wanted, step) { needed.has(@page.position(step)) }
+  } by {
+    has_all_needed(needed, @page, wanted, step)
   }
 
   needed
 }
 
-// `is_stale` says which of the steps above this one are out of date.
-fn SymbolTable.reason(self, position: Size, is_stale: [Bool]) -> Reason? {
-  proved require position < @size() and marks_the_stale(is_stale, @page, @runs, position)
-  claim (result is none) == is_up_to_date(@page, @runs, @page.rows[position].id)
-  claim if result is some(reason) { is_reason(@page, @runs, @page.rows[position].id, reason) }
+// Adds the positions of the steps whose definitions this one uses.
+fn SymbolTable.add_sources(self, edit positions: Set<Size>, user: Size) {
+  proved require user < @page.rows.size
+  claim has_its_sources(positions, @page, user)
+  claim positions.size >= old positions.size
+  claim every position in old positions {
+    positions.position(position) == (old positions).position(position)
+  }
+
+  claim every position in positions {
+    (old positions).has(position)
+      or (position < user and uses_directly(@page, @page.rows[user].id, @page.rows[position].id))
+  }
+
+  for name in @page.rows[user].step.reads {
+    if @lookup(user, name) is some(definer) { positions.add(@page.position(definer)) }
+  }
+}
+
+// `is_stale` is only asked about the positions of the steps whose definitions this one uses.
+fn SymbolTable.reason(self, position: Size, is_stale: pure fn(Size) -> Bool) -> Reason? {
+  proved require position < @size()
+  spec step = @page.rows[position].id
+  spec is_told_right = every definer: StepId {
+    if uses_directly(@page, step, definer) {
+      is_stale(@page.position(definer)) == not is_up_to_date(@page, @runs, definer)
+    }
+  }
+
+  claim if is_told_right { (result is none) == is_up_to_date(@page, @runs, step) }
+  claim if is_told_right and result is some(reason) { is_reason(@page, @runs, step, reason) }
 
   row = @page.rows[position]
   run = @runs.last.get(row.id) else return :never_run
@@ -149,13 +187,15 @@ fn SymbolTable.reason(self, position: Size, is_stale: [Bool]) -> Reason? {
 
   for at, source in run.sources {
     invariant every done in 0..at {
-      fault(@page, @runs, row.id, row.step.reads.key_at(done)) is none
+      if is_told_right {
+        fault(@page, @runs, step, row.step.reads.key_at(done)) is none
+      }
     }
 
     name = row.step.reads.key_at(at)
     if @lookup(position, name) != source { return :changed(name) }
     definer = source else continue
-    if is_stale[@page.position(definer)] { return :waiting(name) }
+    if is_stale(@page.position(definer)) { return :waiting(name) }
     if @runs.has_newer_results(definer, row.id) { return :newer(name) }
   }
 

@@ -9,10 +9,32 @@ spec fn marks_the_stale(is_stale: [Bool], page: Page, runs: Runs, end: Int) -> B
     and every at, flag in is_stale { flag == not is_up_to_date(page, runs, page.rows[at].id) }
 }
 
-// The step is wanted, or is used by a needed one that's at or below `start`.
-spec fn is_needed_from(page: Page, wanted: [StepId], step: StepId, start: Int) -> Bool {
-  wanted.has(step) or any below in max(start, 0)..page.rows.size {
-    uses_directly(page, page.rows[below].id, step) and is_needed(page, wanted, page.rows[below].id)
+// Each position is that of a step that's wanted, or that a wanted one depends on.
+spec fn are_needed(positions: Set<Size>, page: Page, wanted: [StepId]) -> Bool {
+  every position in positions {
+    position < page.rows.size and is_needed(page, wanted, page.rows[position].id)
+  }
+}
+
+// The set has the position of each step whose definitions the one at `user` uses.
+spec fn has_its_sources(positions: Set<Size>, page: Page, user: Size) -> Bool {
+  user < page.rows.size and every name in page.rows[user].step.reads {
+    if meaning(page, user, name) is some(definer) { positions.has(page.position(definer)) }
+  }
+}
+
+// A set that has the wanted steps, and the sources of each of its steps, has every needed step.
+proof fn has_all_needed(positions: Set<Size>, page: Page, wanted: [StepId], step: StepId) {
+  require every id in wanted { page.has(id) and positions.has(page.position(id)) }
+  require every user in positions { has_its_sources(positions, page, user) }
+  require is_needed(page, wanted, step)
+  claim positions.has(page.position(step))
+  decreases page.rows.size - page.position(step)
+
+  prove every below in page.position(step) + 1..page.rows.size {
+    if is_needed(page, wanted, page.rows[below].id) { positions.has(below) }
+  } by {
+    has_all_needed(positions, page, wanted, page.rows[below].id)
   }
 }
 

@@ -116,6 +116,27 @@ fn rerun(label: Str, step_at: fn(Int) -> Step) {
   timed("  list nothing again", () => table.out_of_date().is_empty())
 }
 
+// Each step but the first is a formula that only reads the first one's rate.
+fn formulas() {
+  var table = SymbolTable()
+  rate = table.append(Step(defines: ["rate"]))
+  ids = List.filled_by(size - 1, n => table.append(Step(["rate"], ["formula {n}"])))
+  for id in table.ids() { table.record_run(id) }
+  timed("plan nothing for each formula in turn", () => ids.all(id => table.plan([id]).is_empty()))
+
+  _ = table.replace(rate, Step(defines: ["rate"]))
+  timed("plan and run each formula in turn", () => {
+    var planned = List<StepId>()
+    for id in ids {
+      plan = table.plan([id])
+      for step in plan { table.record_run(step) }
+      planned += plan
+    }
+
+    planned == table.ids() and table.out_of_date().is_empty()
+  })
+}
+
 // The step defines a name of its own, and reads those of the `count` steps above it.
 fn chain_step(n: Int, count: Int) -> Step {
   Step(reads: List.filled_by(min(n, count), up => "value {n - 1 - up}"), defines: ["value {n}"])
@@ -126,6 +147,7 @@ fn main() {
   free_steps("defines an unused name", Step(defines: ["figure"]))
   free_steps("reads and erases an undefined name", Step(reads: ["scratch"], erases: ["scratch"]))
   wide_step()
+  formulas()
   rerun("each step reads the two above it", n => chain_step(n, 2))
   rerun("each step reads the ten above it", n => chain_step(n, 10))
   rerun("each step redefines one name", _ => Step(reads: ["x"], defines: ["x"]))
