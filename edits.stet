@@ -152,7 +152,7 @@ pub fn SymbolTable.replace(edit self, id: StepId, take step: Step) -> List<Chang
 }
 
 fn SymbolTable.put(edit self, position: Size, take step: Step) -> StepId {
-  proved require position <= @size()
+  proved require position <= @page.rows.size
   claim is_insertion(old @page, @page, position, result, old step)
   claim identical(@runs, old @runs)
 
@@ -165,7 +165,7 @@ fn SymbolTable.put(edit self, position: Size, take step: Step) -> StepId {
 
 // Watches the uses that a step's writes would reach from just above `start`.
 fn SymbolTable.watch_reach(self, edit watched: Watched, start: Size, step: Step) {
-  proved require start <= @size() and is_watch_of(watched, @page)
+  proved require start <= @page.rows.size and is_watch_of(watched, @page)
   claim is_watch_of(watched, @page)
   claim every use: Use {
     watched.has(use) == ((old watched).has(use) or is_at_risk(@page, start, step, use))
@@ -220,12 +220,12 @@ fn SymbolTable.changes(self, watched: Watched, earlier: ProofOnly<Page>) -> List
 
     invariant has_no_repeats(changes)
 
-    after = @lookup(@page.position(use.step), use.name)
+    after = @lookup(@page.known_position(use.step), use.name)
     if after != before {
       changes.push(Change { step: use.step, name: use.name, before, after })
     }
   }
 
-  changes.sort_by(change => (@page.position(change.step), change.name[..]))
+  changes.sort_by(change => (@page.known_position(change.step), change.name[..]))
   changes
 }

@@ -81,7 +81,7 @@ pub fn Index.last_above(self, page: Page, name: Str, end: Size) -> Size? {
   }
 
   ids = try @lists.get(name)
-  page.position(try ids.get(count_above(ids, page, end) - 1))
+  page.known_position(try ids.get(count_above(ids, page, end) - 1))
 }
 
 // The position of the name's first step that's at or below `start`.
@@ -96,7 +96,7 @@ pub fn Index.first_from(self, page: Page, name: Str, start: Size) -> Size? {
   }
 
   ids = try @lists.get(name)
-  page.position(try ids.get(count_above(ids, page, start)))
+  page.known_position(try ids.get(count_above(ids, page, start)))
 }
 
 // The positions in `start..end` of the name's steps, from the top.
@@ -116,7 +116,7 @@ pub fn Index.between(self, page: Page, name: Str, start: Size, end: Size) -> Lis
   }
 
   ids = @lists.get(name) else return []
-  ids[count_above(ids, page, start)..count_above(ids, page, end)].map(id => page.position(id))
+  ids[count_above(ids, page, start)..count_above(ids, page, end)].map(id => page.known_position(id))
 }
 
 fn count_above(ids: [StepId], page: Page, position: Size) -> Size {
@@ -124,7 +124,7 @@ fn count_above(ids: [StepId], page: Page, position: Size) -> Size {
   claim result <= ids.size
   claim every i, id in ids { (i < result) == (page.position(id) < position) }
 
-  ids.partition_point(id => page.position(id) < position)
+  ids.partition_point(id => page.known_position(id) < position)
 }
 
 // The claims are written in terms of these definitions, which are never compiled.

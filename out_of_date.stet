@@ -164,13 +164,13 @@ fn SymbolTable.add_sources(self, edit positions: Set<Size>, user: Size) {
   }
 
   for name in @page.rows[user].step.reads {
-    if @lookup(user, name) is some(definer) { positions.add(@page.position(definer)) }
+    if @lookup(user, name) is some(definer) { positions.add(@page.known_position(definer)) }
   }
 }
 
 // `is_stale` is only asked about the positions of the steps whose definitions this one uses.
 fn SymbolTable.reason(self, position: Size, is_stale: pure fn(Size) -> Bool) -> Reason? {
-  proved require position < @size()
+  proved require position < @page.rows.size
   spec step = @page.rows[position].id
   spec is_told_right = every definer: StepId {
     if uses_directly(@page, step, definer) {
@@ -195,7 +195,7 @@ fn SymbolTable.reason(self, position: Size, is_stale: pure fn(Size) -> Bool) -> 
     name = row.step.reads.key_at(at)
     if @lookup(position, name) != source { return :changed(name) }
     definer = source else continue
-    if is_stale(@page.position(definer)) { return :waiting(name) }
+    if is_stale(@page.known_position(definer)) { return :waiting(name) }
     if @runs.has_newer_results(definer, row.id) { return :newer(name) }
   }
 

@@ -39,8 +39,9 @@ pub fn Page.find(self, id: StepId) -> Size? {
 }
 
 // For a step that's known to be on the page.
-pub fn Page.position(self, id: StepId) -> Size {
+pub fn Page.known_position(self, id: StepId) -> Size {
   proved require @has_issued(id)
+  claim result == @position(id)
   claim never panics
 
   @positions[id.number]
@@ -114,6 +115,9 @@ fn renumber(edit positions: [Size], rows: [Row], start: Size, end: Size) {
 pub spec fn Page.has(self, id: StepId) -> Bool {
   @has_issued(id) and @position(id) < @rows.size and @rows[@position(id)].id == id
 }
+
+// Where the step is, if it's on the page.
+pub spec fn Page.position(self, id: StepId) -> Size { @positions.get(id.number) else 0 }
 
 // Whether the id has ever been given to a step.
 pub spec fn Page.has_issued(self, id: StepId) -> Bool { id.number < @positions.size }

@@ -101,10 +101,16 @@ fn Runs.renumber(edit self) {
 }
 
 fn count_before(times: [Int], time: Int) -> Size {
-  proved require times.is_sorted()
+  proved require is_ascending(times)
   claim is_rank(times, time, result)
 
   times.partition_point(other => other < time)
+}
+
+spec fn is_ascending(times: [Int]) -> Bool {
+  every j in 0..times.size {
+    every i in 0..j { times[i] <= times[j] }
+  }
 }
 
 spec fn is_rank(times: [Int], time: Int, rank: Int) -> Bool {
@@ -113,7 +119,7 @@ spec fn is_rank(times: [Int], time: Int, rank: Int) -> Bool {
 
 // Only the second time has to be in the list. The run that gave a step's results may be long gone.
 proof fn ranks_keep_order(times: [Int], a: Int, a_rank: Int, b: Int, b_rank: Int) {
-  require times.is_sorted()
+  require is_ascending(times)
     and is_rank(times, a, a_rank)
     and is_rank(times, b, b_rank)
     and times.has(b)

@@ -107,7 +107,7 @@ fn SymbolTable.bottom_for_writer(self, position: Size, name: Str) -> Size {
 
 // The first position from which a name keeps the meaning that it has at `position`.
 fn SymbolTable.unchanged_since(self, position: Size, name: Str) -> Size {
-  proved require position <= @size()
+  proved require position <= @page.rows.size
   claim result <= position
   claim every at in result..position { meaning(@page, at, name) == meaning(@page, position, name) }
   claim result == 0 or meaning(@page, result - 1, name) != meaning(@page, position, name)
@@ -128,7 +128,7 @@ fn SymbolTable.next_change(self, start: Size, name: Str, seen: StepId?) -> Size?
 
 // The last reader above `below` to which a name doesn't mean `expected`.
 fn SymbolTable.last_reader_unlike(self, below: Size, name: Str, expected: StepId?) -> Size? {
-  proved require below <= @size()
+  proved require below <= @page.rows.size
   claim if result is some(reader) { reader < below and is_unlike(@page, reader, name, expected) }
   claim every other in (result else -1) + 1..below { not is_unlike(@page, other, name, expected) }
 
@@ -147,7 +147,7 @@ fn SymbolTable.last_reader_unlike(self, below: Size, name: Str, expected: StepId
 
 // The first reader at or below `from` to which a name doesn't mean `expected`.
 fn SymbolTable.first_reader_unlike(self, from: Size, name: Str, expected: StepId?) -> Size? {
-  proved require from <= @size()
+  proved require from <= @page.rows.size
   claim if result is some(reader) { from <= reader and is_unlike(@page, reader, name, expected) }
   claim every other in from..(result else @size()) { not is_unlike(@page, other, name, expected) }
 
@@ -167,7 +167,7 @@ fn SymbolTable.first_reader_unlike(self, from: Size, name: Str, expected: StepId
 // The first reader that would see something else without this writer. Erasing a name that's already
 // undefined makes no difference to any.
 fn SymbolTable.first_dependent(self, writer: Size, name: Str) -> Size? {
-  proved require writer < @size()
+  proved require writer < @page.rows.size
 
   if @lookup(writer, name) == @left_by(writer, name) { return none }
   @first_reached(writer + 1, name)

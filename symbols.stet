@@ -5,6 +5,8 @@
 
 pub module
 
+// An importer's release only accepts these two lines if no `proved require` or type's claim calls
+// ordinary code, even `size()`, directly or through a spec function. See test/strict_programs.sh.
 must not panic
 must terminate
 
@@ -236,7 +238,7 @@ fn SymbolTable.lookup(self, position: Size, name: Str) -> StepId? {
 
 // What a name means just below one of its writers.
 fn SymbolTable.left_by(self, writer: Size, name: Str) -> StepId? {
-  proved require writer < @size()
+  proved require writer < @page.rows.size
 
   row = @page.rows[writer]
   if row.step.defines.has(name) { row.id } else { none }
@@ -244,7 +246,7 @@ fn SymbolTable.left_by(self, writer: Size, name: Str) -> StepId? {
 
 // The positions of the steps whose use of a name would mean a definition put just above `start`.
 fn SymbolTable.reach(self, start: Size, name: Str) -> List<Size> {
-  proved require start <= @size()
+  proved require start <= @page.rows.size
   claim every reader in result { is_reached(@page, start, reader, name) }
   claim every reader in start..@size() {
     if is_reached(@page, start, reader, name) { result.has(reader) }
@@ -268,7 +270,7 @@ fn SymbolTable.reach_end(self, start: Size, name: Str) -> Size {
 }
 
 fn SymbolTable.visible_from(self, position: Size) -> List<Definition> {
-  proved require position <= @size()
+  proved require position <= @page.rows.size
   claim is_all_visible(result, @page, position) and is_by_name(result)
 
   var visible = List<Definition>()
