@@ -33,6 +33,7 @@ demo/main.stet is a longer example. Build and run it with `stet build demo/main.
 - A step first reads, then erases and then defines. Erasing a name leaves it undefined until it's defined again, and doesn't bring back an older definition.
 - A name that a step both erases and defines ends up defined. So a step that makes a temporary and deletes it should declare only the erasure.
 - A name is any text, compared byte for byte. One that's repeated in a step's list counts once, where it first appears.
+- Two steps are equal when they read, define and erase the same names, in whatever order. So equal steps may still give a different reason for being out of date, or list their names differently.
 - A *use* is a step and a name that it reads. A *definition* is a step and a name that it defines.
 - Positions count from 0 at the top. A `StepId` follows its step through every edit, and isn't reused.
 
@@ -220,4 +221,4 @@ The proofs assume that memory doesn't run out, and that Stet's own library does 
 
 None of the costs above is proved. tests/cost.tests limits the work of the questions about one name, of listing unused definitions and undefined uses, of edits at the bottom of the page, of recording and listing on a long chain of uses, and of a plan by the steps that it depends on. It also limits the memory that a million runs take. The other costs were only measured.
 
-The wording of a printed `Refusal` or `StepId`, and the demo, are only tested. The tests also compare the table with a plain model that reruns the page from the top. They do that on every small page about one name, and on random edits, which give names in any order and with repeats, and have refused calls between them. They do the same for what's out of date and for plans, with runs of both kinds among the edits.
+The wording of a printed `Refusal` or `StepId`, which steps are equal, and the demo, are only tested. The tests also compare the table with a plain model that reruns the page from the top. They do that on every small page about one name, and on random edits, which give names in any order and with repeats, and have refused calls between them. They do the same for what's out of date and for plans, with runs of both kinds among the edits.

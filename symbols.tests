@@ -45,6 +45,15 @@ test "any text is a name, and spelling counts" {
   expect table.visible_at_end().map(each => each.name) == ["", "E", "unit price", "é"]
 }
 
+test "steps are equal when they have the same names in each role, in whatever order" {
+  step = Step(["a", "b"], ["c", "d"], ["e", "f"])
+  expect step == Step(["b", "a", "b"], ["d", "c"], ["f", "e"])
+  expect step != Step(["a"], ["c", "d"], ["e", "f"])
+  expect step != Step(["a", "b"], ["c"], ["e", "f"])
+  expect step != Step(["a", "b"], ["c", "d"], ["e"])
+  expect step != Step(["c", "d"], ["a", "b"], ["e", "f"])
+}
+
 test "steps can be found by id and by position" {
   (table, ids) = table_of([defines("x"), reads("x")])
   expect table.size() == 2 and table.ids() == ids
