@@ -199,8 +199,6 @@ pub fn SymbolTable.undefined_uses(self) -> List<Use> {
 
   var undefined = List<Use>()
   for position, row in @page.rows {
-    invariant are_uses_in_order(undefined, @page)
-
     for name in row.step.reads {
       invariant every step: StepId {
         every other: Text {

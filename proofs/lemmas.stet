@@ -81,6 +81,8 @@ proof fn only_followers_change(
   now = last_writer(later, later.position(step), name)
   carries_down(earlier, was + 1, earlier.position(step), name)
   carries_down(later, now + 1, later.position(step), name)
+
+  // Each page's last writer is on the other page too, and no lower than that page's last writer.
   if was >= 0 and earlier.rows[was].id != edited {
     prove writes_at(later, later.position(earlier.rows[was].id), name)
     prove later.position(earlier.rows[was].id) <= now
