@@ -222,3 +222,27 @@ test "a removed step's run is forgotten" {
   _ = table.remove(ids[0])
   expect table.runs.last.is_empty()
 }
+
+test "a safe move of an erasure can bring its name back at the bottom" {
+  var (table, ids) = table_of([Step(defines: ["city", "ssn"]), erases("ssn")])
+  expect table.safe_range(ids[1]) == SafeRange { first: 0, last: 1 }
+  expect table.move(ids[1], 0) == []
+  expect table.visible_at_end()
+    == [Definition { step: ids[0], name: "city" }, Definition { step: ids[0], name: "ssn" }]
+}
+
+test "a step that reads an erased name keeps a safe move from bringing it back" {
+  names: List<Text> = ["city", "ssn"]
+  var (table, ids) = table_of([Step(defines: names), erases("ssn"), Step(reads: names)])
+  expect table.safe_range(ids[1]) == SafeRange { first: 1, last: 1 }
+  expect table.undefined_uses() == [Use { step: ids[2], name: "ssn" }]
+  expect table.unused_definitions() == [Definition { step: ids[0], name: "ssn" }]
+  expect table.move(ids[1], 0)
+    == [Change { step: ids[2], name: "ssn", before: none, after: ids[0] }]
+}
+
+test "names are compared and sorted by their UTF-8 bytes" {
+  (table, ids) = table_of([Step(defines: ["\u{1F600}", "\u{FFEE}", "\u{E9}"]), reads("e\u{301}")])
+  expect table.undefined_uses() == [Use { step: ids[1], name: "e\u{301}" }]
+  expect table.visible_at_end().map(each => each.name) == ["\u{E9}", "\u{FFEE}", "\u{1F600}"]
+}

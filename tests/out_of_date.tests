@@ -396,3 +396,38 @@ test "a step that reads or erases other names may still give the same results" {
   notebook.run_same("A")
   expect notebook.listed() == []
 }
+
+test "equal steps give different reasons if they read their names in different orders" {
+  var notebook = Notebook {}
+  notebook.append("A", Step(defines: ["a", "b"]))
+  notebook.append("B", Step(reads: ["a", "b"]))
+  notebook.append("C", Step(reads: ["b", "a"]))
+  expect notebook.table.step(notebook.ids["B"]) == notebook.table.step(notebook.ids["C"])
+
+  notebook.run(["A", "B", "C", "A"])
+  expect notebook.listed() == [("B", :newer("a")), ("C", :newer("b"))]
+}
+
+test "the same results don't let an equal step stand in for one that was removed" {
+  var notebook = Notebook {}
+  notebook.append("A", Step(defines: ["x"]))
+  notebook.append("B", Step(reads: ["x"]))
+  notebook.run(["A", "B"])
+  _ = notebook.table.remove(notebook.ids["A"])
+  notebook.insert(0, "N", Step(defines: ["x"]))
+  expect notebook.listed() == [("N", :never_run), ("B", :changed("x"))]
+
+  notebook.run_same("N")
+  expect notebook.listed() == [("B", :changed("x"))] and notebook.plan(["B"]) == ["B"]
+}
+
+test "a name is new even if the last run erased it" {
+  var notebook = Notebook {}
+  notebook.append("A", Step(defines: ["x"], erases: ["y"]))
+  notebook.append("B", Step(reads: ["x"]))
+  notebook.run(["A", "B"])
+  expect notebook.table.replace(notebook.ids["A"], Step(defines: ["x", "y"], erases: ["y"])) == []
+
+  notebook.run_same("A")
+  expect notebook.listed() == [("B", :newer("x"))]
+}
