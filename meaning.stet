@@ -212,13 +212,6 @@ spec fn seen_at_last_run(page: Page, runs: Runs, step: StepId, name: Str) -> Ste
   try (try runs.last.get(step)).sources.get(at)
 }
 
-// The step defines a name that it didn't at its last run.
-internal spec fn SymbolTable.defines_a_new_name(self, step: StepId) -> Bool {
-  @page.has(step)
-    and @runs.last.get(step) is some(run)
-    and any name in @page.rows[@page.position(step)].step.defines { not run.step.defines.has(name) }
-}
-
 spec fn fault(page: Page, runs: Runs, step: StepId, name: Text) -> Reason? {
   now = seen_by(page, step, name)
   if now != seen_at_last_run(page, runs, step, name) { return :changed(name) }

@@ -24,10 +24,7 @@ pub fn SymbolTable.record_run(edit self, id: StepId, same_results: Bool = false)
   claim if (old @page).has(id) { succeeds } else { fails :unknown_step(id) }
   claim if fails { identical(self, old self) }
   claim identical(@page, old @page)
-  claim if succeeds {
-    adds_run(old @runs, @runs, id, same_results and not (old self).defines_a_new_name(id))
-  }
-
+  claim if succeeds { adds_run(old @runs, @runs, id, same_results) }
   claim if succeeds {
     every name: Text {
       if is_use(@page, id, name) {
@@ -38,10 +35,7 @@ pub fn SymbolTable.record_run(edit self, id: StepId, same_results: Bool = false)
 
   position = @locate(id)
   step = @page.rows[position].step
-
-  // A new name has no value to be the same as, and a step that has read it got none.
-  is_same = same_results and not @runs.has_gained_a_name(id, step.value)
-  @runs.record(id, step, step.reads.map(name => @lookup(position, name)), is_same)
+  @runs.record(id, step, step.reads.map(name => @lookup(position, name)), same_results)
 }
 
 // The steps that aren't up to date, from the top.

@@ -237,12 +237,11 @@ pub fn plan_is_enough(earlier: SymbolTable, wanted: [StepId], same: [StepId], id
     }
 
     spec before = table
-    spec is_same = same.has(step) and not table.defines_a_new_name(step)
     table.record_run(step, same_results: same.has(step))
     prove every other: StepId {
       if other == step or earlier.is_settled(plan[..at], other) { table.is_fresh(other) }
     } by {
-      earlier.run_settles(plan[..at], before, table, step, is_same, other)
+      earlier.run_settles(plan[..at], before, table, step, same.has(step), other)
     }
   }
 

@@ -24,6 +24,7 @@ pub fn Runs.new() -> Runs {
   Runs { last: Map(), next_time: 0 }
 }
 
+// `same_results` is what the caller said. `is_ordinary` decides whether that counts.
 pub fn Runs.record(
   edit self,
   id: StepId,
@@ -31,20 +32,33 @@ pub fn Runs.record(
   take sources: List<StepId?>,
   same_results: Bool,
 ) {
+  proved require @ran_as_or_is_replaced(id, step.value)
   claim adds_run(old self, self, id, same_results)
   claim identical(@last[id].step, old step) and @last[id].sources == old sources
 
   if @next_time == Int.max_value() { @renumber() }
 
-  // A first run has no results to be the same as, and a step that ran before it had none to read.
-  results_time = if same_results and @last.get(id) is some(run) {
-    run.results_time
-  } else {
+  results_time = if @is_ordinary(id, step.value, same_results) {
     @next_time
+  } else {
+    @last[id].results_time
   }
 
   @last[id] = Run { time: @next_time, results_time, step, sources, is_replaced: false }
   @next_time += 1
+}
+
+// Whether a run of `step` would give its readers new results. A first run has no results to be the
+// same as, and nor has a name that the last run didn't define: a step that read it got no value.
+fn Runs.is_ordinary(self, id: StepId, step: Step, same_results: Bool) -> Bool {
+  proved require @ran_as_or_is_replaced(id, step)
+  claim result == counts_as_ordinary(self, id, step, same_results)
+
+  if not same_results { return true }
+  last = @last.get(id) else return true
+
+  // Only a replaced step can have a new name, so no other pays for comparing them.
+  last.is_replaced and not last.step.defines.has_all(step.defines)
 }
 
 pub fn Runs.mark_replaced(edit self, id: StepId) {
@@ -52,11 +66,6 @@ pub fn Runs.mark_replaced(edit self, id: StepId) {
 }
 
 pub fn Runs.forget(edit self, id: StepId) { @last.swap_remove(id) }
-
-// Whether the step has been replaced since its last run, by one that defines a name that it didn't.
-pub fn Runs.has_gained_a_name(self, id: StepId, step: Step) -> Bool {
-  @last.get(id) is some(run) and run.is_replaced and not run.step.defines.has_all(step.defines)
-}
 
 // Whether both steps have run, and `id` got its results after `other` last ran.
 pub fn Runs.has_newer_results(self, id: StepId, other: StepId) -> Bool {
@@ -133,20 +142,31 @@ pub spec fn Runs.is_current(self, id: StepId) -> Bool {
   @last.get(id) is some(run) and not run.is_replaced
 }
 
-// The step has just run, so no results are newer than its run. Its own are newer than every other
-// step's run, unless they're the same as before. The others' records and order are the same.
+// The step's last run, if any, was with these declarations, or else is marked as replaced.
+spec fn Runs.ran_as_or_is_replaced(self, id: StepId, step: Step) -> Bool {
+  if @last.get(id) is some(run) { run.is_replaced or identical(run.step.value, step) }
+}
+
+// A run is ordinary unless the caller says that it gave the same results, the step has run before,
+// and its last run defined every name that this one does.
+spec fn counts_as_ordinary(earlier: Runs, id: StepId, step: Step, same_results: Bool) -> Bool {
+  not (same_results
+    and earlier.last.get(id) is some(last)
+    and every name in step.defines { last.step.defines.has(name) })
+}
+
+// The step has just run, so no results are newer than its run. If that was an ordinary one, its own
+// are newer than every other step's run. The others' records and order are the same.
 pub spec fn adds_run(earlier: Runs, later: Runs, ran: StepId, same_results: Bool) -> Bool {
-  later.is_current(ran)
+  run = later.last.get(ran) else return false
+  is_ordinary = counts_as_ordinary(earlier, ran, run.step.value, same_results)
+  not run.is_replaced
     and (every id: StepId { id == ran or agree_on(earlier, later, id) })
     and (every id: StepId { not later.has_newer_results(id, ran) })
     and (every id: StepId {
       id == ran
         or later.has_newer_results(ran, id)
-          == if same_results and earlier.last.has(ran) {
-            earlier.has_newer_results(ran, id)
-          } else {
-            earlier.last.has(id)
-          }
+          == if is_ordinary { earlier.last.has(id) } else { earlier.has_newer_results(ran, id) }
     })
     and every a: StepId {
       every b: StepId {

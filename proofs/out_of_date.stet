@@ -119,7 +119,7 @@ internal proof fn SymbolTable.same_results_spare(
   ran: StepId,
   step: StepId,
 ) {
-  require later.has_page_of(self) and adds_run(@runs, later.runs, ran, not @defines_a_new_name(ran))
+  require later.has_page_of(self) and adds_run(@runs, later.runs, ran, true)
   require later.has_seen_its_sources(ran) and @is_fresh(step)
   claim later.is_fresh(step)
   decreases @page.position(step)

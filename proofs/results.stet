@@ -112,7 +112,7 @@ internal proof fn SymbolTable.run_is_explained(
   same_results: Bool,
 ) {
   require @explains(notebook) and later.has_page_of(self)
-  require adds_run(@runs, later.runs, ran, same_results and not @defines_a_new_name(ran))
+  require adds_run(@runs, later.runs, ran, same_results)
   require not (same_results and @would_differ(notebook, ran))
   require later.has_seen_its_sources(ran)
   claim later.explains(@execute(notebook, ran))
