@@ -56,16 +56,10 @@ pub fn SymbolTable.remove(edit self, id: StepId) -> List<Change> fails Refusal {
   var watched = Watched()
   @watch_reach(edit watched, position + 1, @page.rows[position].step.value)
 
-  @readers.remove(@page, position)
-  @definers.remove(@page, position)
-  @writers.remove(@page, position)
+  @indexes.remove(@page, position)
   @page.remove(position)
   @runs.forget(id)
-
-  // The indexes don't have the step now, so they're right for the new page.
-  proof @readers.survives_edit(old @page, @page, id)
-  proof @definers.survives_edit(old @page, @page, id)
-  proof @writers.survives_edit(old @page, @page, id)
+  proof @indexes.survive_edit(old @page, @page, id)
   proof covers_edit(old @page, @page, id, watched)
   @changes(watched, proof_only(old @page))
 }
@@ -99,16 +93,10 @@ pub fn SymbolTable.move(edit self, id: StepId, to: Int) -> List<Change> fails Re
     watched[Use { step: id, name }] = @lookup(from, name)
   }
 
-  @readers.remove(@page, from)
-  @definers.remove(@page, from)
-  @writers.remove(@page, from)
+  @indexes.remove(@page, from)
   @page.move(from, to)
-  proof @readers.survives_edit(old @page, @page, id)
-  proof @definers.survives_edit(old @page, @page, id)
-  proof @writers.survives_edit(old @page, @page, id)
-  @readers.add(@page, to)
-  @definers.add(@page, to)
-  @writers.add(@page, to)
+  proof @indexes.survive_edit(old @page, @page, id)
+  @indexes.add(@page, to)
   proof covers_edit(old @page, @page, id, watched)
   @changes(watched, proof_only(old @page))
 }
@@ -136,17 +124,11 @@ pub fn SymbolTable.replace(edit self, id: StepId, take step: Step) -> List<Chang
   @watch_reach(edit watched, position + 1, @page.rows[position].step.value)
   @watch_reach(edit watched, position + 1, step)
 
-  @readers.remove(@page, position)
-  @definers.remove(@page, position)
-  @writers.remove(@page, position)
+  @indexes.remove(@page, position)
   @page.replace(position, step)
   @runs.mark_replaced(id)
-  proof @readers.survives_edit(old @page, @page, id)
-  proof @definers.survives_edit(old @page, @page, id)
-  proof @writers.survives_edit(old @page, @page, id)
-  @readers.add(@page, position)
-  @definers.add(@page, position)
-  @writers.add(@page, position)
+  proof @indexes.survive_edit(old @page, @page, id)
+  @indexes.add(@page, position)
   proof covers_edit(old @page, @page, id, watched)
   @changes(watched, proof_only(old @page))
 }
@@ -157,9 +139,7 @@ fn SymbolTable.put(edit self, position: Size, take step: Step) -> StepId {
   claim identical(@runs, old @runs)
 
   id = @page.insert(position, step)
-  @readers.add(@page, position)
-  @definers.add(@page, position)
-  @writers.add(@page, position)
+  @indexes.add(@page, position)
   id
 }
 

@@ -3,7 +3,7 @@
 // The lists hold ids and not positions, so an edit only touches the lists of the edited step's own
 // names. Remove that step before the page changes, and add it again afterward.
 
-import ./page { Page, StepId, differ_only_in }
+import ./page { Page, StepId }
 import ./step { Role }
 
 pub type Index { pub readonly role: Role, lists: Map<Text, List<StepId>> }
@@ -155,12 +155,4 @@ spec fn is_in_order(ids: [StepId], page: Page) -> Bool {
   (every id in ids { page.has(id) }) and every j in 0..ids.size {
     every i in 0..j { page.position(ids[i]) < page.position(ids[j]) }
   }
-}
-
-// An index that leaves out the edited step is right for the page on both sides of the edit.
-pub proof fn Index.survives_edit(self, earlier: Page, later: Page, edited: StepId) {
-  require differ_only_in(earlier, later, edited)
-  require @covers_all_but(earlier, edited) or (@covers(earlier) and not earlier.has(edited))
-  claim @covers_all_but(later, edited)
-  claim if not later.has(edited) { @covers(later) }
 }

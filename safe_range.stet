@@ -82,7 +82,7 @@ fn SymbolTable.top_for_writer(self, position: Size, name: Str) -> Size {
   reader = @last_reader_unlike(position, name, @left_by(position, name))
   top = (reader else -1) + 1
   if @first_dependent(position, name) is none { return top }
-  previous = @writers.last_above(@page, name, position) else return top
+  previous = @indexes.writers.last_above(@page, name, position) else return top
   max(top, previous + 1)
 }
 
@@ -100,7 +100,7 @@ fn SymbolTable.bottom_for_writer(self, position: Size, name: Str) -> Size {
   proof reached_readers_agree(@page, name)
   left = @left_by(position, name)
   reader = @first_reader_unlike(position + 1, name, left) else return @size() - 1
-  stop = @writers.last_above(@page, name, reader) else never
+  stop = @indexes.writers.last_above(@page, name, reader) else never
   prove is_reached(@page, stop + 1, reader, name)
   stop - 1
 }
@@ -112,7 +112,7 @@ fn SymbolTable.unchanged_since(self, position: Size, name: Str) -> Size {
   claim every at in result..position { meaning(@page, at, name) == meaning(@page, position, name) }
   claim result == 0 or meaning(@page, result - 1, name) != meaning(@page, position, name)
 
-  definer = @definers.last_above(@page, name, position) else return 0
+  definer = @indexes.definers.last_above(@page, name, position) else return 0
   if @lookup(position, name) is none { @reach_end(definer + 1, name) } else { definer + 1 }
 }
 
@@ -120,9 +120,9 @@ fn SymbolTable.unchanged_since(self, position: Size, name: Str) -> Size {
 // or a definition above. Erasing a name that's already undefined doesn't.
 fn SymbolTable.next_change(self, start: Size, name: Str, seen: StepId?) -> Size? {
   if seen is none {
-    @definers.first_from(@page, name, start)
+    @indexes.definers.first_from(@page, name, start)
   } else {
-    @writers.first_from(@page, name, start)
+    @indexes.writers.first_from(@page, name, start)
   }
 }
 
@@ -133,7 +133,7 @@ fn SymbolTable.last_reader_unlike(self, below: Size, name: Str, expected: StepId
   claim every other in (result else -1) + 1..below { not is_unlike(@page, other, name, expected) }
 
   var end = below
-  while @readers.last_above(@page, name, end) is some(reader) {
+  while @indexes.readers.last_above(@page, name, end) is some(reader) {
     invariant end <= below
     invariant every other in end..below { not is_unlike(@page, other, name, expected) }
     decreases end
@@ -152,7 +152,7 @@ fn SymbolTable.first_reader_unlike(self, from: Size, name: Str, expected: StepId
   claim every other in from..(result else @size()) { not is_unlike(@page, other, name, expected) }
 
   var start = from
-  while @readers.first_from(@page, name, start) is some(reader) {
+  while @indexes.readers.first_from(@page, name, start) is some(reader) {
     invariant from <= start <= @size()
     invariant every other in from..start { not is_unlike(@page, other, name, expected) }
     decreases @size() - start

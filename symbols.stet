@@ -13,7 +13,7 @@ must terminate
 part edits, safe_range, out_of_date, meaning
 part proofs/lemmas, proofs/edits, proofs/moves, proofs/out_of_date, proofs/results, proofs/history
 
-import ./index { Index }
+import ./indexes { Indexes }
 import ./page as pages { Page, differ_only_in }
 import ./runs { Runs, adds_run, keeps_other_runs }
 import ./step as steps { Role }
@@ -35,22 +35,14 @@ Refusal is Shown {
   }
 }
 
-pub type SymbolTable { page: Page, readers: Index, definers: Index, writers: Index, runs: Runs }
-  claim @readers.role == :reader and @readers.covers(@page)
-  claim @definers.role == :definer and @definers.covers(@page)
-  claim @writers.role == :writer and @writers.covers(@page)
+pub type SymbolTable { page: Page, indexes: Indexes, runs: Runs }
+  claim @indexes.cover(@page)
   claim @runs.fits(@page)
 
 pub fn SymbolTable.new() -> SymbolTable {
   claim result.ids().is_empty()
 
-  SymbolTable {
-    page: Page.new(),
-    readers: Index.new(:reader),
-    definers: Index.new(:definer),
-    writers: Index.new(:writer),
-    runs: Runs.new(),
-  }
+  SymbolTable { page: Page.new(), indexes: Indexes.new(), runs: Runs.new() }
 }
 
 pub fn SymbolTable.size(self) -> Size { @page.rows.size }
@@ -115,7 +107,7 @@ pub fn SymbolTable.definitions_of(self, name: Str) -> List<StepId> {
 
   claim is_from_the_top(result, @page)
 
-  @definers.between(@page, name, 0, @size()).map(definer => @page.rows[definer].id)
+  @indexes.definers.between(@page, name, 0, @size()).map(definer => @page.rows[definer].id)
 }
 
 // The steps whose use of `name` means this step's definition, from the top.
@@ -229,7 +221,7 @@ fn SymbolTable.locate(self, id: StepId) -> Size fails Refusal {
 fn SymbolTable.lookup(self, position: Size, name: Str) -> StepId? {
   claim if position <= @size() { result == meaning(@page, position, name) }
 
-  writer = @writers.last_above(@page, name, position)
+  writer = @indexes.writers.last_above(@page, name, position)
   proof carries_down(@page, (writer else -1) + 1, min(position, @size()), name)
   @left_by(try writer, name)
 }
@@ -250,7 +242,7 @@ fn SymbolTable.reach(self, start: Size, name: Str) -> List<Size> {
     if is_reached(@page, start, reader, name) { result.has(reader) }
   }
 
-  @readers.between(@page, name, start, @reach_end(start, name))
+  @indexes.readers.between(@page, name, start, @reach_end(start, name))
 }
 
 // The first of those, without listing the rest.
@@ -258,13 +250,13 @@ fn SymbolTable.first_reached(self, start: Size, name: Str) -> Size? {
   claim if result is some(reader) { is_reached(@page, start, reader, name) }
   claim every reader in start..(result else @size()) { not is_reached(@page, start, reader, name) }
 
-  reader = try @readers.first_from(@page, name, start)
+  reader = try @indexes.readers.first_from(@page, name, start)
   if reader < @reach_end(start, name) { reader } else { none }
 }
 
 // The reach includes the name's next writer, since a step reads before it writes.
 fn SymbolTable.reach_end(self, start: Size, name: Str) -> Size {
-  if @writers.first_from(@page, name, start) is some(writer) { writer + 1 } else { @size() }
+  if @indexes.writers.first_from(@page, name, start) is some(writer) { writer + 1 } else { @size() }
 }
 
 fn SymbolTable.visible_from(self, position: Size) -> List<Definition> {
@@ -272,7 +264,7 @@ fn SymbolTable.visible_from(self, position: Size) -> List<Definition> {
   claim is_all_visible(result, @page, position) and is_by_name(result)
 
   var visible = List<Definition>()
-  names = @writers.names().sorted()
+  names = @indexes.writers.names().sorted()
   prove every name: Text {
     if meaning(@page, position, name) is not none { names.has(name) }
   }
