@@ -3,8 +3,9 @@
 
 import random
 import symbols { StepId, SymbolTable }
-import ./against_model { Edit, Pair, Shape, few, one_name_shapes, small_pages }
 import ./model { Event }
+import ./pair { Edit, Pair, small_pages }
+import ./shapes { Shape, few, one_name_shapes }
 
 // Each number picks a position.
 type Picks = List<u8> where it.size <= 3
