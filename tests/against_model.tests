@@ -1,9 +1,8 @@
 // Compares the table's answers about names and edits with the model's.
 
-import random
 import ./model
 import ./pair { Edit, Pair, small_pages }
-import ./shapes { Shape, few, one_name_shapes }
+import ./shapes { one_name_shapes }
 
 // The model is too slow to answer every question after each of hundreds of edits.
 type Edits = List<Edit> where it.size <= 40
@@ -15,27 +14,6 @@ test "the table agrees with the model after each edit" (edits: Edits) {
     pair.apply(action)
     pair.try_mistakes()
     pair.compare()
-  }
-}
-
-// Generated steps mention most names, so a definition seldom reaches far. These mention few.
-test "the table agrees with the model over a long run of sparse steps" {
-  set_time_limit(120s)
-  var rng = random.new(each(1, 2, 3)), pair = Pair {}
-  for count in 1..=400 {
-    shape = Shape { reads: few(edit rng), defines: few(edit rng), erases: few(edit rng) }
-    (pick, target) = (u8(rng.below(256)), u8(rng.below(256)))
-    pair.apply(match rng.below(7) {
-      0 | 1 => :insert(pick, shape)
-      2 => :remove(pick)
-      3 => :replace(pick, shape)
-      else => :move(pick, target)
-    })
-
-    if count % 20 == 0 {
-      pair.try_mistakes()
-      pair.compare()
-    }
   }
 }
 

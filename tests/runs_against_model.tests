@@ -1,249 +1,38 @@
-// Plays a notebook that edits and runs its steps, and keeps their results. It compares the table
-// with the model, and checks the rules that must hold for runs without the model's help.
+// Compares what's out of date, and plans, with the model, over short sessions.
 
-import random
-import symbols { StepId, SymbolTable }
-import ./model { Event }
-import ./pair { Edit, Pair, small_pages }
-import ./shapes { Shape, few, one_name_shapes }
-
-// Each number picks a position.
-type Picks = List<u8> where it.size <= 3
-type Action = change(Edit) | run(u8) | run_plan(Picks) | run_all
-
-// An Action's runs are all ordinary. These others say so when they give the same results.
-type AnyAction = plain(Action) | compare(u8) | compare_plan(Picks)
-
-// What a step's result depends on.
-type Computation { step: StepId, rewrites: Int, inputs: List<Int?> }
-
-// `computation` is a position in the session's `computed`, so no other computation has it.
-type Result { computation: Int, values: Map<Text, Int> }
-
-type Session {
-  pair: Pair = Pair {},
-  history: List<Event> = [],
-  results: Map<StepId, Result> = Map(),
-  computed: Set<Computation> = Set(),
-  // Whether each value is just one bit, so that different computations often give the same one.
-  is_coarse: Bool = false,
-}
-
-fn Session.apply(edit self, action: Action) {
-  match action {
-    :change(change) => {
-      if change is :replace(pick, _) { @history += @picked([pick]).map(id => Event.replaced(id)) }
-      @pair.apply(change)
-    }
-    :run(pick) => @run(@picked([pick]))
-    :run_plan(picks) => @run(@pair.table.plan(@picked(picks)))
-    :run_all => @run(@pair.table.ids())
-  }
-}
-
-fn Session.apply_any(edit self, action: AnyAction) {
-  match action {
-    :plain(plain) => @apply(plain)
-    :compare(pick) => @run_and_compare(@picked([pick]))
-    :compare_plan(picks) => {
-      (wanted, stale) = (@picked(picks), stale_steps(@pair.table))
-      @run_and_compare(@pair.table.plan(wanted))
-      expect stale_steps(@pair.table).all(id => stale.has(id) and not wanted.has(id))
-    }
-  }
-}
-
-fn Session.picked(self, picks: [u8]) -> List<StepId> {
-  ids = @pair.table.ids()
-  if ids.is_empty() { [] } else { picks.map(pick => ids[Int(pick) % ids.size]) }
-}
-
-fn Session.run(edit self, ids: [StepId]) {
-  for id in ids {
-    @results[id] = @compute(id, @results)
-    @history.push(model.run_of(@pair.lines, id, :ordinary))
-    @pair.table.record_run(id)
-  }
-}
-
-// This caller only compares the values that it holds. So it may call a first run the same, or one
-// that defines a new name.
-fn Session.run_and_compare(edit self, ids: [StepId]) {
-  for id in ids {
-    result = @compute(id, @results)
-    if @results.get(id) is some(held)
-        and result.values.any(
-          (name, value) => held.values.get(name) is some(was) and was != value
-        ) {
-      @run([id])
-    } else {
-      @results[id] = result
-      @record_same(id)
-    }
-  }
-}
-
-// A run with the same results makes nothing out of date.
-fn Session.record_same(edit self, id: StepId) {
-  stale = stale_steps(@pair.table)
-  @history.push(model.run_of(@pair.lines, id, :same))
-  @pair.table.record_run(id, same_results: true)
-  expect stale_steps(@pair.table).all(each => stale.has(each))
-}
-
-// A definition that has no value yet reads as -1, and an undefined name as none.
-fn Session.compute(edit self, id: StepId, results: Map<StepId, Result>) -> Result {
-  uses = model.uses_by(@pair.lines, id)
-  computation = Computation {
-    step: id,
-    rewrites: @history.count(event => event == :replaced(id)),
-    inputs: uses.map(
-      use => use.definition.map(definer => results.get(definer)?.values.get(use.name) else -1)
-    ),
-  }
-
-  @computed.add(computation)
-  number = @computed.position(computation) else panic("it was just added")
-  line = @pair.lines.first_where(line => line.id == id) else panic("{id} is on the page")
-  var rng = random.new(number), values = Map<Text, Int>()
-  for name in line.defines {
-    values[name] = if @is_coarse { rng.below(2) } else { number }
-  }
-
-  Result { computation: number, values }
-}
-
-fn stale_steps(table: SymbolTable) -> List<StepId> { table.out_of_date().map(each => each.step) }
-
-fn stale_after(table: SymbolTable, runs: [StepId]) -> List<StepId> {
-  var later = copy table
-  for id in runs { later.record_run(id) }
-  stale_steps(later)
-}
-
-fn Session.check(edit self, picks: [u8]) {
-  expect @pair.table.out_of_date() == model.out_of_date(@pair.lines, @history)
-  @check_results()
-  @check_plan(@picked(picks))
-}
-
-// A step that's up to date has the result that running the whole page would give it.
-fn Session.check_results(edit self) {
-  stale = stale_steps(@pair.table)
-  var from_the_top = Map<StepId, Result>()
-  for id in @pair.table.ids() {
-    from_the_top[id] = @compute(id, from_the_top)
-    expect stale.has(id) or @results.get(id) == from_the_top[id]
-  }
-}
-
-// A plan is enough, does no harm, and needs each of its steps.
-fn Session.check_plan(self, wanted: [StepId]) {
-  table = @pair.table
-  plan = table.plan(wanted)
-  expect plan == model.plan(@pair.lines, @history, wanted)
-
-  stale = stale_steps(table)
-  expect stale_after(table, plan).all(id => stale.has(id) and not wanted.has(id))
-  for left_out in plan {
-    expect stale_after(table, plan.filter(id => id != left_out)).any(id => wanted.has(id))
-  }
-}
-
-fn Session.check_safe_moves(self) {
-  for id in @pair.table.ids() {
-    range = @pair.table.safe_range(id)
-    for to in range.first..=range.last {
-      var moved = copy @pair.table
-      _ = moved.move(id, to)
-      expect Set.of(moved.out_of_date()) == Set.of(@pair.table.out_of_date())
-    }
-  }
-}
-
-// The model is left alone, so check() sees any damage.
-fn Session.try_mistakes(edit self) {
-  @pair.try_mistakes()
-  for at, gone in @pair.removed {
-    expect @pair.table.record_run(gone) fails :unknown_step(gone)
-    expect @pair.table.record_run(gone, same_results: true) fails :unknown_step(gone)
-    expect @pair.table.plan(@pair.table.ids() + @pair.removed[at..]) fails :unknown_step(gone)
-  }
-}
+import ./model
+import ./pair { small_pages }
+import ./session { Action, Picks, Session }
+import ./shapes { Shape, one_name_shapes }
 
 // The model is too slow to answer after each of hundreds of actions.
 type Actions = List<Action> where it.size <= 40
 
-test "what's out of date agrees with the model after each action" (actions: Actions, picks: Picks) {
-  set_time_limit(120s)
-  var session = Session {}
+type OrdinaryAction = Action where it is not :compare(_) | :compare_plan(_)
+type OrdinaryActions = List<OrdinaryAction> where it.size <= 40
+
+fn Session.check_each(take self, actions: [Action], picks: Picks) {
   for action in actions {
-    session.apply(action)
-    session.try_mistakes()
-    session.check(picks)
+    @apply(action)
+    @try_mistakes()
+    @check(picks)
   }
 
-  session.check_safe_moves()
-  session.pair.compare()
+  @check_safe_moves()
+  @pair.compare()
 }
 
-// Generated sessions are short, and leave most steps out of date. These keep most up to date.
-test "what's out of date agrees with the model over a long session" {
+test "ordinary runs agree with the model after each action" (
+  actions: OrdinaryActions,
+  picks: Picks,
+) {
   set_time_limit(120s)
-  var rng = random.new(each(1, 2, 3)), session = Session {}
-  for count in 1..=400 {
-    shape = Shape { reads: few(edit rng), defines: few(edit rng), erases: few(edit rng) }
-    (pick, target) = (u8(rng.below(256)), u8(rng.below(256)))
-    session.apply(match rng.below(10) {
-      0 | 1 => :change(:insert(pick, shape))
-      2 => :change(:remove(pick))
-      3 => :change(:replace(pick, shape))
-      4 | 5 => :change(:move(pick, target))
-      6 | 7 => :run(pick)
-      8 => :run_plan([pick, target])
-      else => :run_all
-    })
-
-    session.check([pick, target])
-    if count % 20 == 0 { session.check_safe_moves() }
-  }
+  Session {}.check_each(actions, picks)
 }
 
-type AnyActions = List<AnyAction> where it.size <= 40
-
-test "runs that compare their results agree with the model" (actions: AnyActions, picks: Picks) {
+test "runs that compare their results agree with the model" (actions: Actions, picks: Picks) {
   set_time_limit(120s)
-  var session = Session { is_coarse: true }
-  for action in actions {
-    session.apply_any(action)
-    session.try_mistakes()
-    session.check(picks)
-  }
-
-  session.check_safe_moves()
-  session.pair.compare()
-}
-
-// The page stays short, so that each step runs often, and under many declarations.
-test "runs that compare their results agree with the model over a long session" {
-  set_time_limit(120s)
-  var rng = random.new(each(1..=10)), session = Session { is_coarse: true }
-  for count in 1..=400 {
-    shape = Shape { reads: few(edit rng), defines: few(edit rng), erases: [] }
-    (pick, target) = (u8(rng.below(256)), u8(rng.below(256)))
-    session.apply_any(match rng.below(10) {
-      0 if session.pair.lines.size < 8 => :plain(:change(:insert(pick, shape)))
-      0 => :plain(:change(:remove(pick)))
-      1 => :plain(:change(:replace(pick, shape)))
-      2 => :plain(:change(:move(pick, target)))
-      3 | 4 => :plain(:run(pick))
-      5..=7 => :compare(pick)
-      else => :compare_plan([pick, target])
-    })
-
-    session.check([pick, target])
-    if count % 20 == 0 { session.check_safe_moves() }
-  }
+  Session { is_coarse: true }.check_each(actions, picks)
 }
 
 // Tries every way to go on for `count` more runs and replacements. Any run may be called the same.

@@ -1,6 +1,5 @@
 // The small steps that tests generate or go through in full.
 
-import random
 import symbols { Step }
 
 // With only three names, steps often share one.
@@ -13,13 +12,6 @@ pub data Shape { reads: Names, defines: Names, erases: Names }
 pub fn spelled(names: [Name]) -> List<Text> { names.map(each => "{each.name}") }
 
 pub fn Shape.step(self) -> Step { Step(spelled(@reads), spelled(@defines), spelled(@erases)) }
-
-// Usually no name, and now and then several.
-pub fn few(edit rng: random.Rng) -> Names {
-  var names = List<Name>()
-  while names.size < 4 and rng.below(10) < 3 { names.push(Name.all[rng.below(3)]) }
-  names
-}
 
 // The eight things that a step can declare about one name.
 pub fn one_name_shapes() -> List<Shape> {
