@@ -10,7 +10,8 @@ pub module
 must not panic
 must terminate
 
-part edits, safe_range, out_of_date, meaning
+part edits, safe_range, out_of_date
+part terms/meaning, terms/order, terms/edits, terms/out_of_date, terms/for_laws
 part proofs/lemmas, proofs/edits, proofs/moves, proofs/out_of_date, proofs/results, proofs/history
 
 import ./indexes { Indexes }
