@@ -215,7 +215,7 @@ Every call:
 - A call that can be refused is refused just when its id is unknown or its position is off the page. The `Refusal` names that id or position, and the table is left as it was.
 - Every call ends, and none panics. Your own program can say `must not panic` and `must terminate`, and still be released. That release is only tested, by test/strict_programs.sh, on a program that makes every call.
 
-proved.stet states the main rules as a caller would see them. Their terms are defined in terms/, runs.stet, proofs/results.stet and proofs/history.stet.
+laws/ states the main rules as a caller would see them. Their terms are defined in terms/, runs.stet, proofs/results.stet and proofs/history.stet.
 
 The proofs assume that memory doesn't run out, and that Stet's own library does what it claims. They don't protect you from an id that came from another table, or from an edit that you undid by going back to a copy. Such an id may name the wrong step.
 
