@@ -116,7 +116,7 @@ pub fn SymbolTable.replace(edit self, id: StepId, take step: Step) -> List<Chang
 
   claim if succeeds { is_report(result, old @page, @page) }
   claim keeps_other_runs(old @runs, @runs, id)
-  claim @runs.last.has(id) == (old @runs).last.has(id) and not @runs.is_current(id)
+  claim @runs.last.has(id) == (old @runs).last.has(id) and not @runs.has_run_this_version(id)
 
   position = @locate(id)
 

@@ -42,14 +42,14 @@ pub fn SymbolTable.record_run(edit self, id: StepId, same_results: Bool = false)
 pub fn SymbolTable.out_of_date(self) -> List<OutOfDate> {
   claim is_listing(result, @page, @runs, @size())
 
-  var listed = List<OutOfDate>(), is_stale = List<Bool>()
+  var listed = List<OutOfDate>(), is_out_of_date = List<Bool>()
   for position, row in @page.rows {
     // Whether a step is up to date depends only on the steps above it.
     invariant is_listing(listed, @page, @runs, position)
-    invariant marks_the_stale(is_stale, @page, @runs, position)
+    invariant flags_the_out_of_date(is_out_of_date, @page, @runs, position)
 
-    found = @reason(position, above => is_stale.get(above) == true)
-    is_stale.push(found is not none)
+    found = @reason(position, above => is_out_of_date.get(above) == true)
+    is_out_of_date.push(found is not none)
     if found is some(reason) { listed.push(OutOfDate { step: row.id, reason }) }
   }
 
@@ -73,7 +73,7 @@ pub fn SymbolTable.plan(self, wanted: [StepId]) -> List<StepId> fails Refusal {
   claim if succeeds { is_from_the_top(result, @page) }
 
   needed = @needed_for(wanted).keys().sorted()
-  var planned = List<StepId>(), stale = Set<Size>()
+  var planned = List<StepId>(), planned_positions = Set<Size>()
   for at, position in needed {
     // The steps whose definitions this one uses are needed too, and are above it.
     invariant every step: StepId {
@@ -83,11 +83,11 @@ pub fn SymbolTable.plan(self, wanted: [StepId]) -> List<StepId> fails Refusal {
           and not is_up_to_date(@page, @runs, step))
     }
 
-    invariant every above, row in @page.rows { stale.has(above) == planned.has(row.id) }
+    invariant every above, row in @page.rows { planned_positions.has(above) == planned.has(row.id) }
     invariant is_from_the_top(planned, @page)
 
-    if @reason(position, above => stale.has(above)) is none { continue }
-    stale.add(position)
+    if @reason(position, above => planned_positions.has(above)) is none { continue }
+    planned_positions.add(position)
     planned.push(@page.rows[position].id)
   }
 
@@ -162,13 +162,13 @@ fn SymbolTable.add_sources(self, edit positions: Set<Size>, user: Size) {
   }
 }
 
-// `is_stale` is only asked about the positions of the steps whose definitions this one uses.
-fn SymbolTable.reason(self, position: Size, is_stale: pure fn(Size) -> Bool) -> Reason? {
+// `is_out_of_date` is only asked about the positions of the steps whose definitions this one uses.
+fn SymbolTable.reason(self, position: Size, is_out_of_date: pure fn(Size) -> Bool) -> Reason? {
   proved require position < @page.rows.size
   spec step = @page.rows[position].id
   spec is_told_right = every definer: StepId {
     if uses_directly(@page, step, definer) {
-      is_stale(@page.position(definer)) == not is_up_to_date(@page, @runs, definer)
+      is_out_of_date(@page.position(definer)) == not is_up_to_date(@page, @runs, definer)
     }
   }
 
@@ -189,7 +189,7 @@ fn SymbolTable.reason(self, position: Size, is_stale: pure fn(Size) -> Bool) -> 
     name = row.step.reads.key_at(at)
     if @lookup(position, name) != source { return :changed(name) }
     definer = source else continue
-    if is_stale(@page.known_position(definer)) { return :waiting(name) }
+    if is_out_of_date(@page.known_position(definer)) { return :waiting(name) }
     if @runs.has_newer_results(definer, row.id) { return :newer(name) }
   }
 

@@ -17,7 +17,7 @@ pub data Row { id: StepId, step: Frozen<Step> }
 
 pub type Page {
   pub readonly rows: List<Row>,
-  // Where each id's row is. A removed step's entry goes stale, and stays to keep its number taken.
+  // Where each id's row is. A removed step's entry means nothing, but keeps its number taken.
   positions: List<Size>,
 }
   claim every position, row in @rows {

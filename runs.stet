@@ -138,7 +138,7 @@ proof fn ranks_keep_order(times: [Int], a: Int, a_rank: Int, b: Int, b_rank: Int
 // The claims are written in terms of these definitions, which are never compiled.
 
 // The step has run, and hasn't been replaced since.
-pub spec fn Runs.is_current(self, id: StepId) -> Bool {
+pub spec fn Runs.has_run_this_version(self, id: StepId) -> Bool {
   @last.get(id) is some(run) and not run.is_replaced
 }
 
@@ -191,8 +191,8 @@ pub spec fn agree_on(earlier: Runs, later: Runs, id: StepId) -> Bool {
     and now.is_replaced == was.is_replaced
 }
 
-// Only the page's steps have a record, and one that's current has the step's declarations, and a
-// source for each read.
+// Only the page's steps have a record, and each has a source for each read. One that isn't marked
+// as replaced has the step's declarations.
 pub spec fn Runs.fits(self, page: Page) -> Bool {
   every id, run in @last {
     page.has(id)

@@ -8,7 +8,7 @@ part of symbols
 // The positions from `first` to `last`, including both. They always include the step's own.
 pub data SafeRange { first: Size, last: Size }
 
-// The widest run of positions that a step can be moved to without changing any use. A position
+// The widest range around a step in which it can be moved without changing any use. A position
 // beyond it may happen to be safe too, but the step can't get there without passing one that isn't.
 pub fn SymbolTable.safe_range(self, id: StepId) -> SafeRange fails Refusal {
   claim if @page.has(id) { succeeds } else { fails :unknown_step(id) }

@@ -134,7 +134,7 @@ test "a move reports the uses that it leaves, those that it takes over, and its 
   ]
 }
 
-test "a use that follows the moved step in both places isn't reported" {
+test "a use that sees the moved step in both places isn't reported" {
   var (table, ids) = table_of([Step(), defines("x"), Step(), reads("x")])
   expect table.move(ids[1], each(0..3)) == []
 }

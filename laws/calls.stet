@@ -31,7 +31,7 @@ fn reads(table: SymbolTable, id: StepId, name: Str) -> Bool {
 }
 
 fn is_listed(table: SymbolTable, id: StepId) -> Bool {
-  claim result == (table.ids().has(id) and not table.is_fresh(id))
+  claim result == (table.ids().has(id) and not table.is_up_to_date(id))
 
   table.out_of_date().any(entry => entry.step == id)
 }

@@ -39,7 +39,7 @@ pub fn up_to_date_results_are_right(
     }
   }
 
-  proof if is_truthful { table.fresh_results_are_right(notebook, table.size()) }
+  proof if is_truthful { table.matches_a_full_run(notebook, table.size()) }
   proof_only(
     not is_truthful
       or not table.ids().has(id)
@@ -63,7 +63,7 @@ pub fn newer_means_an_ordinary_run_since(
   var table = SymbolTable()
   spec var history = History { last_run: SpecMap(), last_ordinary: SpecMap(), declared: SpecMap() }
   for at, action in actions {
-    invariant table.follows(history, at)
+    invariant table.matches_history(history, at)
     invariant actions[..at].any(each => each is :run(_, true))
       or history.last_ordinary.get(definer) == history.last_run.get(definer)
 
@@ -95,7 +95,7 @@ pub fn same_results_do_no_harm(earlier: SymbolTable, ran: StepId, id: StepId) ->
 
   var table = copy earlier
   table.record_run(ran, same_results: true) catch _ { return earlier.position_of(ran) is none }
-  proof if earlier.is_fresh(id) { earlier.same_results_spare(table, ran, id) }
+  proof if earlier.is_up_to_date(id) { earlier.same_results_spare(table, ran, id) }
   is_listed(earlier, id) or not is_listed(table, id)
 }
 
@@ -164,13 +164,13 @@ pub fn plan_is_enough(earlier: SymbolTable, wanted: [StepId], same: [StepId], id
   for at, step in plan {
     invariant table.has_page_of(earlier)
     invariant every other: StepId {
-      if earlier.is_settled(plan[..at], other) { table.is_fresh(other) }
+      if earlier.is_settled(plan[..at], other) { table.is_up_to_date(other) }
     }
 
     spec before = table
     table.record_run(step, same_results: same.has(step))
     prove every other: StepId {
-      if other == step or earlier.is_settled(plan[..at], other) { table.is_fresh(other) }
+      if other == step or earlier.is_settled(plan[..at], other) { table.is_up_to_date(other) }
     } by {
       earlier.run_settles(plan[..at], before, table, step, same.has(step), other)
     }
@@ -194,11 +194,11 @@ pub fn plan_needs_each_step(
   var table = copy earlier
   for step in runs {
     // Of ordinary runs, only its own can bring a step up to date.
-    invariant table.has_page_of(earlier) and not table.is_fresh(left_out)
+    invariant table.has_page_of(earlier) and not table.is_up_to_date(left_out)
 
     spec before = table
     table.record_run(step) catch _ { continue }
-    proof before.run_refreshes_no_other(table, step, left_out)
+    proof before.run_updates_no_other(table, step, left_out)
   }
 
   proof table.holds_up(wanted, left_out)

@@ -21,7 +21,8 @@ spec fn has_every_change(watched: Watched, earlier: Page, later: Page) -> Bool {
   }
 }
 
-// It's enough to watch the edited step's own changes, and the uses that follow it on either page.
+// It's enough to watch the edited step's own changes, and the uses that see its writes on
+// either page.
 proof fn covers_edit(earlier: Page, later: Page, edited: StepId, watched: Watched) {
   require differ_only_in(earlier, later, edited)
   require every use: Use {
@@ -29,13 +30,13 @@ proof fn covers_edit(earlier: Page, later: Page, edited: StepId, watched: Watche
   }
 
   require every use: Use {
-    if is_use(earlier, use.step, use.name) and follows(earlier, use.step, edited, use.name) {
+    if is_use(earlier, use.step, use.name) and sees_write_of(earlier, use.step, edited, use.name) {
       watched.has(use)
     }
   }
 
   require every use: Use {
-    if is_use(earlier, use.step, use.name) and follows(later, use.step, edited, use.name) {
+    if is_use(earlier, use.step, use.name) and sees_write_of(later, use.step, edited, use.name) {
       watched.has(use)
     }
   }
@@ -45,6 +46,6 @@ proof fn covers_edit(earlier: Page, later: Page, edited: StepId, watched: Watche
   prove every use: Use {
     if use.step != edited and is_changed(earlier, later, use.step, use.name) { watched.has(use) }
   } by {
-    only_followers_change(earlier, later, edited, use.step, use.name)
+    changes_only_if_it_sees_the_edit(earlier, later, edited, use.step, use.name)
   }
 }

@@ -46,7 +46,7 @@ internal spec fn History.has_run_since(self, step: StepId, other: StepId) -> Boo
 }
 
 // The table's record of runs is in the order of this history, all of which is before `now`.
-internal spec fn SymbolTable.follows(self, history: History, now: Int) -> Bool {
+internal spec fn SymbolTable.matches_history(self, history: History, now: Int) -> Bool {
   (every step: StepId {
     history.last_run.has(step) == @runs.last.has(step)
       and history.last_ordinary.has(step) == @runs.last.has(step)

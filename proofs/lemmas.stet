@@ -47,7 +47,7 @@ proof fn reached_readers_agree(page: Page, name: Str) {
 }
 
 // `writer` is the last step above `step` that defines or erases the name.
-spec fn follows(page: Page, step: StepId, writer: StepId, name: Str) -> Bool {
+spec fn sees_write_of(page: Page, step: StepId, writer: StepId, name: Str) -> Bool {
   page.has(step)
     and page.has(writer)
     and page.position(writer) == last_writer(page, page.position(step), name)
@@ -63,8 +63,8 @@ spec fn last_writer(page: Page, end: Int, name: Str) -> Int {
   if writes_at(page, end - 1, name) { end - 1 } else { last_writer(page, end - 1, name) }
 }
 
-// Another step's use keeps its meaning unless it follows the edited step, before or after the edit.
-proof fn only_followers_change(
+// Another step's use keeps its meaning unless it sees a write of the edited step, on either page.
+proof fn changes_only_if_it_sees_the_edit(
   earlier: Page,
   later: Page,
   edited: StepId,
@@ -74,8 +74,8 @@ proof fn only_followers_change(
   require differ_only_in(earlier, later, edited)
   require step != edited and earlier.has(step)
   claim seen_by(earlier, step, name) == seen_by(later, step, name)
-    or follows(earlier, step, edited, name)
-    or follows(later, step, edited, name)
+    or sees_write_of(earlier, step, edited, name)
+    or sees_write_of(later, step, edited, name)
 
   was = last_writer(earlier, earlier.position(step), name)
   now = last_writer(later, later.position(step), name)

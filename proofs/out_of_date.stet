@@ -3,10 +3,10 @@
 part of symbols
 
 // The list says, for each step above `end`, whether it's out of date.
-spec fn marks_the_stale(is_stale: [Bool], page: Page, runs: Runs, end: Int) -> Bool {
-  is_stale.size == end
+spec fn flags_the_out_of_date(is_out_of_date: [Bool], page: Page, runs: Runs, end: Int) -> Bool {
+  is_out_of_date.size == end
     and end <= page.rows.size
-    and every at, flag in is_stale { flag == not is_up_to_date(page, runs, page.rows[at].id) }
+    and every at, flag in is_out_of_date { flag == not is_up_to_date(page, runs, page.rows[at].id) }
 }
 
 // Each position is that of a step that's wanted, or that a wanted one depends on.
@@ -90,7 +90,7 @@ proof fn run_leaves_others(page: Page, earlier: Runs, later: Runs, ran: StepId, 
 
   prove every name in page.rows[page.position(step)].step.reads {
     fault(page, later, step, name) is not none
-      or not earlier.is_current(step)
+      or not earlier.has_run_this_version(step)
       or fault(page, earlier, step, name) is none
   } by {
     if seen_by(page, step, name) is some(definer) and definer != ran {
@@ -99,14 +99,14 @@ proof fn run_leaves_others(page: Page, earlier: Runs, later: Runs, ran: StepId, 
   }
 }
 
-internal proof fn SymbolTable.run_refreshes_no_other(
+internal proof fn SymbolTable.run_updates_no_other(
   self,
   later: SymbolTable,
   ran: StepId,
   step: StepId,
 ) {
   require later.has_page_of(self) and adds_run(@runs, later.runs, ran, false) and step != ran
-  claim if later.is_fresh(step) { @is_fresh(step) }
+  claim if later.is_up_to_date(step) { @is_up_to_date(step) }
 
   if @page.has(step) { run_leaves_others(@page, @runs, later.runs, ran, step) }
 }
@@ -120,8 +120,8 @@ internal proof fn SymbolTable.same_results_spare(
   step: StepId,
 ) {
   require later.has_page_of(self) and adds_run(@runs, later.runs, ran, true)
-  require later.has_seen_its_sources(ran) and @is_fresh(step)
-  claim later.is_fresh(step)
+  require later.has_seen_its_sources(ran) and @is_up_to_date(step)
+  claim later.is_up_to_date(step)
   decreases @page.position(step)
 
   prove every name in @page.rows[@page.position(step)].step.reads {
@@ -142,7 +142,7 @@ spec fn SymbolTable.has_seen_its_sources(self, step: StepId) -> Bool {
 
 // The step was up to date before the plan began, or is in the part of the plan that's done.
 internal spec fn SymbolTable.is_settled(self, done: [StepId], step: StepId) -> Bool {
-  @is_fresh(step) or done.has(step)
+  @is_up_to_date(step) or done.has(step)
 }
 
 // A plan's next run, of either kind, adds its step to those that are settled, and takes none away.
@@ -159,7 +159,7 @@ internal proof fn SymbolTable.run_settles(
   require adds_run(before.runs, after.runs, ran, same_results) and after.has_seen_its_sources(ran)
   require @page.has(ran) and not @is_settled(done, ran)
   require every other: StepId {
-    if @is_settled(done, other) { before.is_fresh(other) }
+    if @is_settled(done, other) { before.is_up_to_date(other) }
   }
 
   require every user: StepId {
@@ -171,7 +171,7 @@ internal proof fn SymbolTable.run_settles(
   }
 
   require step == ran or @is_settled(done, step)
-  claim after.is_fresh(step)
+  claim after.is_up_to_date(step)
   decreases @page.position(step)
 
   prove every name in @page.rows[@page.position(step)].step.reads {
@@ -186,13 +186,13 @@ internal proof fn SymbolTable.run_settles(
 
 // While a needed step is out of date, so is a wanted one.
 internal proof fn SymbolTable.holds_up(self, wanted: [StepId], step: StepId) {
-  require @needs(wanted, step) and not @is_fresh(step)
-  claim any id in wanted { @page.has(id) and not @is_fresh(id) }
+  require @needs(wanted, step) and not @is_up_to_date(step)
+  claim any id in wanted { @page.has(id) and not @is_up_to_date(id) }
   decreases @size() - @page.position(step)
 
   prove every below in @page.position(step) + 1..@size() {
     if uses_directly(@page, @page.rows[below].id, step) and @needs(wanted, @page.rows[below].id) {
-      any id in wanted { @page.has(id) and not @is_fresh(id) }
+      any id in wanted { @page.has(id) and not @is_up_to_date(id) }
     }
   } by {
     @holds_up(wanted, @page.rows[below].id)

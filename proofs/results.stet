@@ -120,7 +120,9 @@ internal proof fn SymbolTable.run_is_explained(
   after = @execute(notebook, ran)
   prove is_explained(later.runs, after, ran)
   prove every step: StepId {
-    if step != ran and later.runs.is_current(step) { is_explained(later.runs, after, step) }
+    if step != ran and later.runs.has_run_this_version(step) {
+      is_explained(later.runs, after, step)
+    }
   }
 }
 
@@ -150,11 +152,11 @@ internal proof fn SymbolTable.edit_is_explained(
 
 // A step that's up to date gives the result that's held, if it's run on the same results above it.
 proof fn SymbolTable.runs_the_same_again(self, notebook: Notebook, other: Notebook, step: StepId) {
-  require @explains(notebook) and @is_fresh(step)
+  require @explains(notebook) and @is_up_to_date(step)
   require identical(other.behavior, notebook.behavior)
     and identical(other.versions, notebook.versions)
   require every above: StepId {
-    if @is_fresh(above) and @page.position(above) < @page.position(step) {
+    if @is_up_to_date(above) and @page.position(above) < @page.position(step) {
       identical(notebook.results.get(above), other.results.get(above))
     }
   }
@@ -168,17 +170,17 @@ proof fn SymbolTable.runs_the_same_again(self, notebook: Notebook, other: Notebo
     prove seen_by(@page, step, name) == @runs.last[step].sources[at]
     if seen_by(@page, step, name) is some(definer) {
       is_nearest_unerased(@page, @page.position(step), name, definer)
-      prove @is_fresh(definer)
+      prove @is_up_to_date(definer)
     }
 
     prove is_undisturbed(@runs, notebook, step, seen_by(@page, step, name), name)
   }
 }
 
-internal proof fn SymbolTable.fresh_results_are_right(self, notebook: Notebook, end: Int) {
+internal proof fn SymbolTable.matches_a_full_run(self, notebook: Notebook, end: Int) {
   require @explains(notebook) and 0 <= end <= @size()
   claim every step: StepId {
-    if @is_fresh(step) and @page.position(step) < end {
+    if @is_up_to_date(step) and @page.position(step) < end {
       identical(notebook.results.get(step), @execute_all(notebook, end).results.get(step))
     }
   }
@@ -186,9 +188,9 @@ internal proof fn SymbolTable.fresh_results_are_right(self, notebook: Notebook, 
   decreases end
 
   if end > 0 {
-    @fresh_results_are_right(notebook, end - 1)
+    @matches_a_full_run(notebook, end - 1)
     last = @page.rows[end - 1].id
-    if @is_fresh(last) {
+    if @is_up_to_date(last) {
       @runs_the_same_again(notebook, @execute_all(notebook, end - 1), last)
     }
   }

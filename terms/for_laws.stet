@@ -11,7 +11,7 @@ internal spec fn SymbolTable.has_page_of(self, other: SymbolTable) -> Bool {
   identical(@page, other.page)
 }
 
-internal spec fn SymbolTable.is_fresh(self, step: StepId) -> Bool {
+internal spec fn SymbolTable.is_up_to_date(self, step: StepId) -> Bool {
   is_up_to_date(@page, @runs, step)
 }
 

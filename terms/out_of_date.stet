@@ -7,7 +7,7 @@ spec fn is_up_to_date(page: Page, runs: Runs, step: StepId) -> Bool {
   decreases if page.has(step) { page.position(step) } else { 0 }
 
   page.has(step)
-    and runs.is_current(step)
+    and runs.has_run_this_version(step)
     and every name in page.rows[page.position(step)].step.reads {
       seen_by(page, step, name) == seen_at_last_run(page, runs, step, name)
         and if seen_by(page, step, name) is some(definer) {
@@ -35,7 +35,7 @@ spec fn fault(page: Page, runs: Runs, step: StepId, name: Text) -> Reason? {
 spec fn is_reason(page: Page, runs: Runs, step: StepId, reason: Reason) -> Bool {
   if not page.has(step) { return false }
   if not runs.last.has(step) { return reason == :never_run }
-  if not runs.is_current(step) { return reason == :replaced }
+  if not runs.has_run_this_version(step) { return reason == :replaced }
 
   reads = page.rows[page.position(step)].step.reads
   any first in 0..reads.size {

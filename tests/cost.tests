@@ -3,6 +3,7 @@
 
 import symbols { SafeRange, Step, StepId, SymbolTable }
 import tasks
+import ./shapes { one_name_shapes }
 
 // This is enough for a few binary searches, and too little for a few hundred.
 const a_few_searches = 20us
@@ -20,26 +21,20 @@ test "a cell's safe range is quick to find when every cell defines a name that n
   })
 }
 
-// What a step declares about the one name, x.
-type Shape { reads: Bool, defines: Bool, erases: Bool }
-
-fn Shape.step(self) -> Step { Step(x_if(@reads), x_if(@defines), x_if(@erases)) }
-
-fn x_if(is_declared: Bool) -> List<Text> {
-  if is_declared { ["x"] } else { [] }
-}
-
-// A long page is made of a few runs, each of which repeats a short pattern.
-type Pattern = List<Shape> where it.size <= 3
-type Runs = List<Pattern> where it.size <= 3
+// A long page is made of a few stretches, each of which repeats a short pattern of steps about one
+// name, a. Each number picks one of the shapes that such a step can have.
+type ShapeNumber = Int where 0 <= it < 8
+type Pattern = List<ShapeNumber> where it.size <= 3
+type Stretches = List<Pattern> where it.size <= 3
 
 const repeats = 2000
 
-fn table_of(runs: [Pattern]) -> SymbolTable {
+fn table_of(stretches: [Pattern]) -> SymbolTable {
+  steps = one_name_shapes().map(shape => shape.step())
   var table = SymbolTable()
-  for pattern in runs {
+  for pattern in stretches {
     for _ in 0..repeats {
-      for shape in pattern { _ = table.append(shape.step()) }
+      for number in pattern { _ = table.append(steps[number]) }
     }
   }
 
@@ -48,7 +43,7 @@ fn table_of(runs: [Pattern]) -> SymbolTable {
 
 // Holds each question about one name to the cost that README.md gives it.
 fn expect_quick_answers(table: SymbolTable) {
-  expect_quick_list(() => table.definitions_of("x"))
+  expect_quick_list(() => table.definitions_of("a"))
 
   // Only an erasure may search again, and only for an unused definition and an undefined use.
   mistakes = min(table.unused_definitions().size, table.undefined_uses().size)
@@ -57,11 +52,11 @@ fn expect_quick_answers(table: SymbolTable) {
   for position in 0..table.size() by 199 {
     id = table.id_at(position) else panic("the position is on the page")
     step = table.step(id) else panic("{id} is on the page")
-    is_erasure = step.erases.has("x") and not step.defines.has("x")
+    is_erasure = step.erases.has("a") and not step.defines.has("a")
     limit = a_few_searches * if is_erasure { 1 + mistakes } else { 1 }
     expect within_limit(limit, () => table.safe_range(id).first <= position)
-    expect within_limit(a_few_searches, () => table.resolve(id, "x") != id)
-    expect_quick_list(() => table.uses_of(id, "x"))
+    expect within_limit(a_few_searches, () => table.resolve(id, "a") != id)
+    expect_quick_list(() => table.uses_of(id, "a"))
   }
 }
 
@@ -71,20 +66,16 @@ fn expect_quick_list(list: fn() -> List<StepId> fails symbols.Refusal) {
   expect within_limit(a_few_searches + 1us * expected.size, () => list() == expected)
 }
 
-test "a question about one name is quick on a page of any long runs" (runs: Runs) {
+test "a question about one name is quick on a page of any long stretches" (stretches: Stretches) {
   set_time_limit(120s)
-  expect_quick_answers(table_of(runs))
+  expect_quick_answers(table_of(stretches))
 }
 
 test "a question about one name is quick on every page that repeats three steps" {
   set_time_limit(120s)
-  shapes = List.filled_by(8, n => {
-    Shape { reads: (n & 1) != 0, defines: (n & 2) != 0, erases: (n & 4) != 0 }
-  })
-
-  for a in shapes {
-    for b in shapes {
-      for c in shapes { expect_quick_answers(table_of([[a, b, c]])) }
+  for first in 0..8 {
+    for second in 0..8 {
+      for third in 0..8 { expect_quick_answers(table_of([[first, second, third]])) }
     }
   }
 }
@@ -200,7 +191,7 @@ fn expect_quick_plan(table: SymbolTable, wanted: [StepId]) {
     while next is some(user) {
       needed += 1
       step = table.step(user) else panic("{user} is on the page")
-      next = if step.reads.has("x") { table.resolve(user, "x") } else { none }
+      next = if step.reads.has("a") { table.resolve(user, "a") } else { none }
     }
   }
 
@@ -210,9 +201,12 @@ fn expect_quick_plan(table: SymbolTable, wanted: [StepId]) {
 // Each number picks one of the page's steps.
 type Picks = List<u16> where it.size <= 3
 
-test "a plan only pays for the steps that it depends on, on any page" (runs: Runs, picks: Picks) {
+test "a plan only pays for the steps that it depends on, on any page" (
+  stretches: Stretches,
+  picks: Picks,
+) {
   set_time_limit(120s)
-  var table = table_of(runs)
+  var table = table_of(stretches)
   ids = table.ids()
   if ids.is_empty() { return }
 
@@ -220,6 +214,6 @@ test "a plan only pays for the steps that it depends on, on any page" (runs: Run
   expect_quick_plan(table, wanted)
   for id in ids { table.record_run(id) }
   expect_quick_plan(table, wanted)
-  _ = table.replace(ids[0], Step(defines: ["x"]))
+  _ = table.replace(ids[0], Step(defines: ["a"]))
   expect_quick_plan(table, wanted)
 }

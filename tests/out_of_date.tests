@@ -93,7 +93,7 @@ test "a built-in is only at fault while a step defines its name" {
 
 // Definitions that are out of date, or newer.
 
-test "running a step on stale results doesn't bring it up to date" {
+test "running a step on out-of-date results doesn't bring it up to date" {
   var notebook = finished_analysis()
   notebook.rewrite("fit")
   notebook.run(["score", "show"])

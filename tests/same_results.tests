@@ -90,7 +90,7 @@ test "the same results don't hide an ordinary run that a reader has missed" {
   expect notebook.listed() == [("score", :newer("df")), ("show", :waiting("acc"))]
 }
 
-test "the same results from stale ones don't bring a step up to date" {
+test "the same results from out-of-date ones don't bring a step up to date" {
   var notebook = finished_analysis()
   notebook.rewrite("fit")
   notebook.run_same("score")

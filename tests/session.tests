@@ -44,9 +44,9 @@ pub fn Session.apply(edit self, action: Action) {
     :run_all => @run(@pair.table.ids())
     :compare(pick) => @run_and_compare(@picked([pick]))
     :compare_plan(picks) => {
-      (wanted, stale) = (@picked(picks), stale_steps(@pair.table))
+      (wanted, listed) = (@picked(picks), listed_steps(@pair.table))
       @run_and_compare(@pair.table.plan(wanted))
-      expect stale_steps(@pair.table).all(id => stale.has(id) and not wanted.has(id))
+      expect listed_steps(@pair.table).all(id => listed.has(id) and not wanted.has(id))
     }
   }
 }
@@ -83,10 +83,10 @@ fn Session.run_and_compare(edit self, ids: [StepId]) {
 
 // A run with the same results makes nothing out of date.
 pub fn Session.record_same(edit self, id: StepId) {
-  stale = stale_steps(@pair.table)
+  listed = listed_steps(@pair.table)
   @history.push(model.run_of(@pair.lines, id, :same))
   @pair.table.record_run(id, same_results: true)
-  expect stale_steps(@pair.table).all(each => stale.has(each))
+  expect listed_steps(@pair.table).all(each => listed.has(each))
 }
 
 // A definition that has no value yet reads as -1, and an undefined name as none.
@@ -111,12 +111,12 @@ fn Session.compute(edit self, id: StepId, results: Map<StepId, Result>) -> Resul
   Result { computation: number, values }
 }
 
-fn stale_steps(table: SymbolTable) -> List<StepId> { table.out_of_date().map(each => each.step) }
+fn listed_steps(table: SymbolTable) -> List<StepId> { table.out_of_date().map(each => each.step) }
 
-fn stale_after(table: SymbolTable, runs: [StepId]) -> List<StepId> {
+fn listed_after(table: SymbolTable, runs: [StepId]) -> List<StepId> {
   var later = copy table
   for id in runs { later.record_run(id) }
-  stale_steps(later)
+  listed_steps(later)
 }
 
 pub fn Session.check(edit self, picks: [u8]) {
@@ -127,11 +127,11 @@ pub fn Session.check(edit self, picks: [u8]) {
 
 // A step that's up to date has the result that running the whole page would give it.
 fn Session.check_results(edit self) {
-  stale = stale_steps(@pair.table)
+  listed = listed_steps(@pair.table)
   var from_the_top = Map<StepId, Result>()
   for id in @pair.table.ids() {
     from_the_top[id] = @compute(id, from_the_top)
-    expect stale.has(id) or @results.get(id) == from_the_top[id]
+    expect listed.has(id) or @results.get(id) == from_the_top[id]
   }
 }
 
@@ -141,10 +141,10 @@ fn Session.check_plan(self, wanted: [StepId]) {
   plan = table.plan(wanted)
   expect plan == model.plan(@pair.lines, @history, wanted)
 
-  stale = stale_steps(table)
-  expect stale_after(table, plan).all(id => stale.has(id) and not wanted.has(id))
+  listed = listed_steps(table)
+  expect listed_after(table, plan).all(id => listed.has(id) and not wanted.has(id))
   for left_out in plan {
-    expect stale_after(table, plan.filter(id => id != left_out)).any(id => wanted.has(id))
+    expect listed_after(table, plan.filter(id => id != left_out)).any(id => wanted.has(id))
   }
 }
 
