@@ -2,6 +2,9 @@
 //
 // Editing a step can only change its own uses, and those that its writes reach from where it was or
 // from where it will be. So an edit notes what those uses mean, changes the page, and looks again.
+//
+// The requirements here say `@page.rows.size` and not `@size()`, since one that calls ordinary code
+// breaks a strict importer's release. See the top of symbols.stet.
 
 part of symbols
 

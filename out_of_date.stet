@@ -2,6 +2,9 @@
 //
 // Nothing is marked when a step goes out of date, since a later edit may undo that. Each question
 // compares the page with the record of runs, in one pass from the top over the steps that it needs.
+//
+// The requirements here say `@page.rows.size` and not `@size()`, since one that calls ordinary code
+// breaks a strict importer's release. See the top of symbols.stet.
 
 part of symbols
 
@@ -42,6 +45,7 @@ pub fn SymbolTable.record_run(edit self, id: StepId, same_results: Bool = false)
 pub fn SymbolTable.out_of_date(self) -> List<OutOfDate> {
   claim is_listing(result, @page, @runs, @size())
 
+  // This visits every position in turn, so a list of flags is quicker than a set like `plan`'s.
   var listed = List<OutOfDate>(), is_out_of_date = List<Bool>()
   for position, row in @page.rows {
     // Whether a step is up to date depends only on the steps above it.
@@ -73,6 +77,8 @@ pub fn SymbolTable.plan(self, wanted: [StepId]) -> List<StepId> fails Refusal {
   claim if succeeds { is_from_the_top(result, @page) }
 
   needed = @needed_for(wanted).keys().sorted()
+
+  // This keeps a set, since flags like `out_of_date`'s would make each plan pay for the whole page.
   var planned = List<StepId>(), planned_positions = Set<Size>()
   for at, position in needed {
     // The steps whose definitions this one uses are needed too, and are above it.
@@ -162,10 +168,15 @@ fn SymbolTable.add_sources(self, edit positions: Set<Size>, user: Size) {
   }
 }
 
-// `is_out_of_date` is only asked about the positions of the steps whose definitions this one uses.
+// Why the step is out of date, or none if it isn't. `out_of_date` and `plan` remember the steps
+// above in different ways, so each passes a closure. It's only asked about the positions of the
+// steps whose definitions this one uses.
 fn SymbolTable.reason(self, position: Size, is_out_of_date: pure fn(Size) -> Bool) -> Reason? {
   proved require position < @page.rows.size
   spec step = @page.rows[position].id
+
+  // The closure's answers are right. That's a condition of the claims, because as a requirement it
+  // would call ordinary code, and break a strict importer's release.
   spec is_told_right = every definer: StepId {
     if uses_directly(@page, step, definer) {
       is_out_of_date(@page.position(definer)) == not is_up_to_date(@page, @runs, definer)

@@ -30,6 +30,7 @@ pub fn Page.new() -> Page {
   Page { rows: [], positions: [] }
 }
 
+// Where the step is, or none if it isn't on the page. Use this for an id that a caller gave.
 pub fn Page.find(self, id: StepId) -> Size? {
   claim (result is not none) == @has(id)
   claim if result is some(position) { position == @position(id) }
@@ -38,7 +39,8 @@ pub fn Page.find(self, id: StepId) -> Size? {
   if @rows.get(position) is some(row) and row.id == id { position } else { none }
 }
 
-// For a step that's known to be on the page.
+// The same for a step that's known to be on the page, such as one from an index. It skips `find`'s
+// look at the row, since the binary searches call it at every turn.
 pub fn Page.known_position(self, id: StepId) -> Size {
   proved require @has_issued(id)
   claim result == @position(id)
@@ -116,7 +118,9 @@ pub spec fn Page.has(self, id: StepId) -> Bool {
   @has_issued(id) and @position(id) < @rows.size and @rows[@position(id)].id == id
 }
 
-// Where the step is, if it's on the page.
+// `known_position` for claims and requirements. A requirement that reached that ordinary code would
+// break a strict importer's release (see the top of symbols.stet). A spec function needs a value
+// for every id, so one that was never issued gets 0. It only means anything if `has(id)`.
 pub spec fn Page.position(self, id: StepId) -> Size { @positions.get(id.number) else 0 }
 
 // Whether the id has ever been given to a step.

@@ -116,6 +116,8 @@ fn count_before(times: [Int], time: Int) -> Size {
   times.partition_point(other => other < time)
 }
 
+// This stands in for `is_sorted()`. That's ordinary code, and a `proved require` that calls any
+// breaks a strict importer's release. See the top of symbols.stet.
 spec fn is_ascending(times: [Int]) -> Bool {
   every j in 0..times.size {
     every i in 0..j { times[i] <= times[j] }

@@ -2,6 +2,9 @@
 //
 // Each name that the step reads or writes sets a limit in each direction, and the nearest ones win.
 // Two writers of a name can pass each other if no use can tell.
+//
+// The requirements here say `@page.rows.size` and not `@size()`, since one that calls ordinary code
+// breaks a strict importer's release. See the top of symbols.stet.
 
 part of symbols
 

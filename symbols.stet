@@ -5,8 +5,9 @@
 
 pub module
 
-// An importer's release only accepts these two lines if no `proved require` or type's claim calls
-// ordinary code, even `size()`, directly or through a spec function. See test/strict_programs.sh.
+// A strict importer is a program that says either of these lines too. It's only released if no
+// `proved require` or type's claim here calls ordinary code, even `size()`, directly or through a
+// spec function. `stet prove` doesn't check that, so test/strict_programs.sh releases some.
 must not panic
 must terminate
 
@@ -46,6 +47,8 @@ pub fn SymbolTable.new() -> SymbolTable {
   SymbolTable { page: Page.new(), indexes: Indexes.new(), runs: Runs.new() }
 }
 
+// A `proved require` says `@page.rows.size` instead, since a call of this would break a strict
+// importer's release. A function's claims may say either.
 pub fn SymbolTable.size(self) -> Size { @page.rows.size }
 
 // Every step's id, from the top.

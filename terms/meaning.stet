@@ -1,5 +1,8 @@
 // What a name means on a page, said as plainly as possible. The table's claims are written in the
 // terms that this folder defines, and none of it is compiled.
+//
+// Requirements use these terms too, so keep calls of the table's own methods out of them. Those
+// would break a strict importer's release. See the top of symbols.stet.
 
 part of symbols
 
