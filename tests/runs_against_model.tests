@@ -8,31 +8,27 @@ import ./shapes { Shape, one_name_shapes }
 // The model is too slow to answer after each of hundreds of actions.
 type Actions = List<Action> where it.size <= 40
 
-type OrdinaryAction = Action where it is not :compare(_) | :compare_plan(_)
-type OrdinaryActions = List<OrdinaryAction> where it.size <= 40
+// A `where` could rule these actions out instead, but its generated sessions miss more bugs.
+fn without_comparing(action: Action) -> Action {
+  match action {
+    :compare(pick) => :run(pick)
+    :compare_plan(picks) => :run_plan(picks)
+    else => action
+  }
+}
 
-fn Session.check_each(take self, actions: [Action], picks: Picks) {
+test "what's out of date agrees with the model after each action" (actions: Actions, picks: Picks) {
+  set_time_limit(120s)
+  compares = each(false, true)
+  var session = Session { is_coarse: compares }
   for action in actions {
-    @apply(action)
-    @try_mistakes()
-    @check(picks)
+    session.apply(if compares { action } else { without_comparing(action) })
+    session.try_mistakes()
+    session.check(picks)
   }
 
-  @check_safe_moves()
-  @pair.compare()
-}
-
-test "ordinary runs agree with the model after each action" (
-  actions: OrdinaryActions,
-  picks: Picks,
-) {
-  set_time_limit(120s)
-  Session {}.check_each(actions, picks)
-}
-
-test "runs that compare their results agree with the model" (actions: Actions, picks: Picks) {
-  set_time_limit(120s)
-  Session { is_coarse: true }.check_each(actions, picks)
+  session.check_safe_moves()
+  session.pair.compare()
 }
 
 // Tries every way to go on for `count` more runs and replacements. Any run may be called the same.
